@@ -1,0 +1,44 @@
+// What the instructor sets: the map, the wind, the crews and the margin.
+import ./grid { Cell, Direction }
+
+// `burn_minutes` is how long the fire takes to cross a cell in still air, or none if it can't.
+// `travel_minutes` is the same for a crew. `effort` is the work of clearing it, where grass is 1.
+pub table Terrain | symbol: Char | title: Str | burn_minutes: Pace? | travel_minutes: Pace?
+    | effort: u8 {
+  grass      | '.' | "grass"       | 12   | 2    | 1
+  long_grass | '"' | "long grass"  | 8    | 2    | 1
+  scrub      | '%' | "scrub"       | 18   | 3    | 2
+  forest     | 'T' | "forest"      | 30   | 4    | 4
+  house      | 'H' | "house"       | 12   | 2    | 3
+  road       | '=' | "road"        | none | 1    | 0
+  water      | '~' | "water"       | none | none | 0
+  safe       | 'S' | "safe ground" | none | 1    | 0
+}
+
+// These ranges are far beyond any real exercise, and keep sums of minutes from overflowing.
+pub type Pace = Int where 1 <= it <= 1440      // minutes for one cell
+pub type Margin = Int where 0 <= it <= 1440    // minutes
+pub type WindSpeed = Int where 0 <= it <= 400  // km/h
+
+pub data Wind { from: Direction, speed: WindSpeed }
+
+// `pace` is how long the crew takes to clear a cell of grass.
+pub data Crew { name: Text, pace: Pace }
+
+pub data Exercise {
+  name: Text,
+  wind: Wind,
+  margin: Margin,
+  crews: List<Crew>,
+  rows: List<List<Terrain>>,
+  // Where the fire starts, at minute 0.
+  ignition: Cell,
+  // Where every crew starts, at minute 0.
+  staging: Cell,
+}
+
+pub fn Exercise.width(self) -> Size { @rows[0].size }
+pub fn Exercise.height(self) -> Size { @rows.size }
+
+// Returns none for a cell that's off the map.
+pub fn Exercise.terrain(self, cell: Cell) -> Terrain? { (try @rows.get(cell.y)).get(cell.x) }

@@ -1,0 +1,23 @@
+// Places and directions on a map.
+
+// A square of ground, 100 m on each side, and so a hectare. `x` counts east and `y` south, from 0.
+pub data Cell { x: Int, y: Int }
+
+// The points of the compass, clockwise.
+pub table Direction | label: Str | dx: Int | dy: Int {
+  north             | "N"        | 0       | -1
+  north_east        | "NE"       | 1       | -1
+  east              | "E"        | 1       | 0
+  south_east        | "SE"       | 1       | 1
+  south             | "S"        | 0       | 1
+  south_west        | "SW"       | -1      | 1
+  west              | "W"        | -1      | 0
+  north_west        | "NW"       | -1      | -1
+}
+
+pub fn Cell.step(self, direction: Direction) -> Cell {
+  Cell { x: @x + direction.dx, y: @y + direction.dy }
+}
+
+// The column and the row, counted from 1 as people do.
+pub fn Cell.label(self) -> Text { "{@x + 1},{@y + 1}" }
