@@ -21,3 +21,13 @@ pub fn Cell.step(self, direction: Direction) -> Cell {
 
 // The column and the row, counted from 1 as people do.
 pub fn Cell.label(self) -> Text { "{@x + 1},{@y + 1}" }
+
+pub fn Direction.is_diagonal(self) -> Bool { @dx != 0 and @dy != 0 }
+
+// The angle between two directions, in eighths of a turn.
+pub type Eighths = Int where 0 <= it <= 4
+
+pub fn Direction.angle_to(self, other: Direction) -> Eighths {
+  apart = (Int(self) - Int(other)).abs()
+  min(apart, 8 - apart)
+}
