@@ -38,6 +38,7 @@ fn step_minutes(
 pub fn spread(drill: Exercise, firebreaks: Set<Cell>) -> Arrivals uses nothing {
   flood.earliest(
     drill.ignition,
+    goal: none,
     (from, direction) => step_minutes(drill, firebreaks, from, direction),
   )
 }

@@ -31,3 +31,9 @@ pub fn Direction.angle_to(self, other: Direction) -> Eighths {
   apart = (Int(self) - Int(other)).abs()
   min(apart, 8 - apart)
 }
+
+// The directions in which a crew moves. A line of such steps has no gap that fire could slip
+// through.
+pub const sides: [Direction; 4] = [:north, :east, :south, :west]
+
+pub fn Cell.is_beside(self, other: Cell) -> Bool { sides.any(side => @step(side) == other) }

@@ -1,0 +1,38 @@
+// What the members draw. A plan is a list of stretches, and each crew does its own in that order.
+import ./exercise { Exercise }
+import ./grid { Cell }
+import ./travel
+
+pub type Strip = List<Cell> where it.size > 0
+
+pub data Stretch {
+  // A position in the exercise's list of crews.
+  crew: Size,
+  // The cells to clear, in order.
+  cells: Strip,
+  // The steps that lead from the last of those toward safe ground.
+  retreat: List<Cell> = [],
+}
+
+pub fn Stretch.end(self) -> Cell { @cells[@cells.size - 1] }
+
+pub fn Stretch.retreat_end(self) -> Cell { @retreat.last() else @end() }
+
+pub table Flaw | message: Str {
+  no_such_crew | "there's no such crew"
+  impassable   | "crews can't go into water or off the map"
+  has_gap      | "each cell has to be beside the one before it"
+  no_way_in    | "water cuts that ground off from the crews"
+}
+
+// Says why a stretch can't be part of any plan for this exercise, whatever the fire does.
+pub fn Stretch.flaw(self, drill: Exercise) -> Flaw? {
+  path = @cells + @retreat
+  if @crew >= drill.crews.size { return :no_such_crew }
+  if path.any(cell => travel.minutes(drill, cell) is none) { return :impassable }
+  for i in 1..path.size {
+    if not path[i].is_beside(path[i - 1]) { return :has_gap }
+  }
+
+  if travel.route(drill, drill.staging, path[0]) is none { :no_way_in } else { none }
+}

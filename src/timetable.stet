@@ -1,0 +1,68 @@
+// Where a plan puts each crew, and when. The fire has no part in this.
+import ./exercise { Exercise, Pace }
+import ./flood { StepMinutes }
+import ./grid { Cell }
+import ./plan { Stretch }
+import ./travel
+
+// A crew is in this cell from one minute until the other.
+pub data Visit { cell: Cell, from: Int, until: Int }
+
+// The times for one stretch.
+pub data Job {
+  crew: Size,
+  approach: List<Visit>,
+  start: Int,
+  work: List<Visit>,
+  finish: Int,
+  // This begins where the crew stands as it finishes, so the margin applies there too.
+  retreat: List<Visit>,
+}
+
+// Returns a job for each stretch. None of them may have a flaw.
+pub fn jobs(drill: Exercise, stretches: [Stretch]) -> List<Job> {
+  var done = List<Job>()
+  for index, stretch in stretches {
+    done.push(match previous(stretches, index) {
+      some(last) => job(drill, stretch, stretches[last].end(), done[last].finish)
+      none => job(drill, stretch, drill.staging, 0)
+    })
+  }
+
+  done
+}
+
+// The stretch that the same crew does just before this one.
+pub fn previous(stretches: [Stretch], index: Size) -> Size? {
+  stretches[..index].find_last_where(other => other.crew == stretches[index].crew)
+}
+
+fn job(drill: Exercise, stretch: Stretch, position: Cell, free_at: Int) -> Job {
+  way_in = travel.route(drill, position, stretch.cells[0]) else panic("the stretch has a flaw")
+  (approach, start) = pass_along(drill, way_in, free_at, pace: none)
+  (work, finish) = pass_along(drill, stretch.cells, start, pace: drill.crews[stretch.crew].pace)
+  (way_out, _) = pass_along(drill, stretch.retreat, finish, pace: none)
+  var retreat: List<Visit> = [Visit { cell: stretch.end(), from: finish, until: finish }]
+  retreat += way_out
+  Job { crew: stretch.crew, approach, start, work, finish, retreat }
+}
+
+// Visits the cells in turn, clearing them if there's a `pace`. Also returns the minute when that
+// ends.
+fn pass_along(drill: Exercise, cells: [Cell], start: Int, pace: Pace?) -> (List<Visit>, Int) {
+  var visits = List<Visit>(), now = start
+  for cell in cells {
+    until = now + minutes_in(drill, cell, pace)
+    visits.push(Visit { cell, from: now, until })
+    now = until
+  }
+
+  (visits, now)
+}
+
+// Clearing a cell is never quicker than just crossing it.
+fn minutes_in(drill: Exercise, cell: Cell, pace: Pace?) -> StepMinutes {
+  terrain = drill.terrain(cell) else panic("the stretch has a flaw")
+  crossing = terrain.travel_minutes else panic("the stretch has a flaw")
+  if pace is some(in_grass) { max(crossing, in_grass * terrain.effort) } else { crossing }
+}

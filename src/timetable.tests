@@ -1,0 +1,27 @@
+import ./fixtures { at, drawn, drill_on }
+
+const paddock = "@=..%T S....*"
+
+fn hours(stretches: [Stretch]) -> List<(Int, Int)> {
+  jobs(drill_on(paddock), stretches).map(each => (each.start, each.finish))
+}
+
+test "a crew travels, clears each cell by its vegetation, and retreats" {
+  only = jobs(drill_on(paddock), [drawn(0, at(3, 0), "EE", "WW")])[0]
+  expect only.approach.map(visit => visit.until) == [1, 3, 5]
+  expect only.work.map(visit => visit.until) == [7, 11, 19]
+  expect only.retreat.map(visit => (visit.cell.x, visit.until)) == [(5, 19), (4, 22), (3, 24)]
+}
+
+test "two crews work side by side, each at its own speed" {
+  expect hours([drawn(0, at(2, 0), "E"), drawn(1, at(2, 0), "E")]) == [(3, 7), (3, 23)]
+}
+
+test "one crew finishes a stretch, and then travels to its next" {
+  plan = [drawn(0, at(2, 0), "E"), drawn(1, at(2, 0), ""), drawn(0, at(2, 1), "W")]
+  expect hours(plan) == [(3, 7), (3, 13), (11, 15)]
+}
+
+test "a road in a stretch only has to be crossed" {
+  expect hours([drawn(1, at(1, 0), "")]) == [(1, 2)]
+}
