@@ -1,4 +1,5 @@
 // Small exercises for the other modules' tests.
+import random
 import ./exercise { Exercise }
 import ./grid { Cell }
 import ./map_file
@@ -31,4 +32,46 @@ pub fn drawn(crew: Size, start: Cell, work: Str, retreat: Str = "") -> Stretch {
   var cells: List<Cell> = [start]
   cells += steps(start, work)
   Stretch { crew, cells, retreat: steps(cells[cells.size - 1], retreat) }
+}
+
+// A 7 by 4 map with up to five stretches that wander over it, and often cross.
+pub fn random_plan(seed: u64) -> (Exercise, List<Stretch>) {
+  var rng = random.new(seed), rows = ""
+  for index in 0..28 {
+    symbols = `....""%%TTTH=~S`
+    rows.push(match index {
+      7 => '*'
+      19 => '@'
+      else => symbols[rng.below(symbols.size)]
+    })
+
+    if index % 7 == 6 { rows.add(" ") }
+  }
+
+  wind = "{grid.Direction.all[rng.below(8)].label} {rng.below(30)}"
+  drill = drill_on(rows, wind, margin: rng.below(30))
+  var stretches = List<Stretch>()
+  for _ in 0..=rng.below(5) {
+    start = at(1 + rng.below(6), rng.below(4))
+    var stretch = drawn(rng.below(2), start, "")
+    if stretch.flaw(drill) is not none { continue }
+    stretch.cells.append(wander(drill, start, rng.below(8), edit rng))
+    stretch.retreat = wander(drill, stretch.end(), 25, edit rng)
+    stretches.push(stretch)
+  }
+
+  (drill, stretches)
+}
+
+// Stops early on safe ground.
+fn wander(drill: Exercise, from: Cell, tries: Int, edit rng: random.Rng) -> List<Cell> {
+  var cells = List<Cell>()
+  for _ in 0..tries {
+    next = (cells.last() else from).step(grid.sides[rng.below(4)])
+    terrain = drill.terrain(next) else continue
+    if terrain != :water { cells.push(next) }
+    if terrain == :safe { break }
+  }
+
+  cells
 }
