@@ -6,8 +6,8 @@ import ./grid { Cell }
 import ./plan { Stretch }
 import ./timetable { Job }
 
-// `jobs` and `holds` have an item for each stretch.
-pub data Outcome { jobs: List<Job>, holds: List<Bool>, arrivals: Arrivals }
+// `jobs` and `holds` have an item for each stretch. `firebreaks` has the cells of those that hold.
+pub data Outcome { jobs: List<Job>, holds: List<Bool>, firebreaks: Set<Cell>, arrivals: Arrivals }
 
 // Which stretches hold depends on the fire, and the fire depends on which hold. So this supposes
 // that they all do, and drops those that are late until none is. Dropping one can only bring the
@@ -16,14 +16,15 @@ pub fn play(drill: Exercise, stretches: [Stretch]) -> Outcome uses nothing {
   jobs = timetable.jobs(drill, stretches)
   var holds = List.filled(stretches.size, true)
   loop {
-    arrivals = fire.spread(drill, firebreaks(stretches, holds))
+    firebreaks = held_cells(stretches, holds)
+    arrivals = fire.spread(drill, firebreaks)
     in_time = finished_in_time(jobs, arrivals)
-    if in_time == holds { return Outcome { jobs, holds, arrivals } }
+    if in_time == holds { return Outcome { jobs, holds, firebreaks, arrivals } }
     holds = in_time
   }
 }
 
-fn firebreaks(stretches: [Stretch], holds: [Bool]) -> Set<Cell> {
+fn held_cells(stretches: [Stretch], holds: [Bool]) -> Set<Cell> {
   var cells = Set<Cell>()
   for index, stretch in stretches {
     if holds[index] { cells.extend(stretch.cells) }

@@ -1,0 +1,80 @@
+// Judges a plan: the minutes that it has to spare, whether it passes, and what burns.
+import ./exercise { Exercise, Margin }
+import ./flood { Arrivals }
+import ./grid { Cell }
+import ./outcome { Outcome }
+import ./plan { Stretch }
+import ./timetable { Job, Visit }
+
+// The minutes from when a crew is done with a cell until the fire arrives, or none if it never
+// does.
+pub fn spare(arrivals: Arrivals, visit: Visit) -> Int? {
+  (try arrivals.get(visit.cell)) - visit.until
+}
+
+// No cell of a stretch is any use until the last one is cleared.
+pub fn work_deadlines(job: Job) -> List<Visit> {
+  job.work.map(visit => Visit { ..visit, until: job.finish })
+}
+
+pub type Band = too_late | tight | enough | never_reached
+
+pub fn band(minutes_spare: Int?, margin: Margin) -> Band {
+  minutes = minutes_spare else return :never_reached
+  if minutes <= 0 { :too_late } else if minutes < margin { :tight } else { :enough }
+}
+
+// The place with the fewest minutes to spare.
+pub data Pinch { cell: Cell, minutes: Int }
+
+pub fn pinch(arrivals: Arrivals, visits: [Visit]) -> Pinch? {
+  reached = visits.filter_map(visit => some(Pinch {
+    cell: visit.cell,
+    minutes: try spare(arrivals, visit),
+  }))
+
+  reached.min_by(each => each.minutes)
+}
+
+pub type Problem = unfinished | no_retreat | lacks_margin
+
+// The first reason, if there is one, that this stretch fails the plan.
+pub fn problem(drill: Exercise, stretches: [Stretch], played: Outcome, index: Size) -> Problem? {
+  if not played.holds[index] { return :unfinished }
+  if drill.terrain(stretches[index].retreat_end()) != :safe { return :no_retreat }
+  is_short = played.jobs[index].retreat.any(visit => {
+    band(spare(played.arrivals, visit), drill.margin) is :too_late | :tight
+  })
+
+  if is_short { :lacks_margin } else { none }
+}
+
+// `problems` has an item for each stretch.
+pub data Verdict { played: Outcome, problems: List<Problem?>, passes: Bool }
+
+pub fn judge(drill: Exercise, stretches: [Stretch]) -> Verdict uses nothing {
+  played = outcome.play(drill, stretches)
+  var problems = List<Problem?>()
+  for index in 0..stretches.size { problems.push(problem(drill, stretches, played, index)) }
+  passes = not stretches.is_empty() and problems.all(each => each is none)
+  Verdict { played, problems, passes }
+}
+
+// Whether a cell catches alight if the fire arrives at it.
+pub fn has_fuel(drill: Exercise, played: Outcome, cell: Cell) -> Bool {
+  drill.terrain(cell)?.burn_minutes is not none and not played.firebreaks.has(cell)
+}
+
+pub data Damage { hectares: Int = 0, houses: Int = 0, escapes: Bool = false }
+
+pub fn damage(drill: Exercise, played: Outcome) -> Damage {
+  var total = Damage {}
+  for cell, _ in played.arrivals {
+    if drill.terrain(cell) is none { total.escapes = true }
+    if not has_fuel(drill, played, cell) { continue }
+    total.hectares += 1
+    if drill.terrain(cell) == :house { total.houses += 1 }
+  }
+
+  total
+}

@@ -1,0 +1,60 @@
+import ./fixtures { at, drawn, drill_on, random_plan }
+
+// The stretch is finished at minute 4, long before the fire arrives at 44. This retreat doubles
+// back, and leaves the third cell at minute 8, which the fire reaches at 20.
+fn detour(margin: Int) -> Verdict {
+  judge(drill_on("*....@", margin: margin), [drawn(0, at(4, 0), "", "WWEEE")])
+}
+
+test "a retreat needs the margin in its middle, and exactly the margin will do" {
+  expect detour(margin: 12).passes
+  short = detour(margin: 13)
+  expect not short.passes and short.problems == [:lacks_margin]
+  expect pinch(short.played.arrivals, short.played.jobs[0].retreat)
+    == Pinch { cell: at(2, 0), minutes: 12 }
+}
+
+test "a retreat needs the margin in the cell that it starts from" {
+  stretch = drawn(0, at(4, 0), "", "E")
+  expect judge(drill_on("*....@", margin: 40), [stretch]).passes
+  expect judge(drill_on("*....@", margin: 41), [stretch]).problems == [:lacks_margin]
+}
+
+test "a crew that leaves as the fire arrives is caught, even with no margin" {
+  tied = judge(drill_on("*...@", margin: 0), [drawn(0, at(3, 0), "", "WWEEE")])
+  expect pinch(tied.played.arrivals, tied.played.jobs[0].retreat)?.minutes == 0
+  expect not tied.passes
+}
+
+test "every stretch needs a retreat that ends on safe ground" {
+  drill = drill_on("*.....@")
+  stranded =
+    judge(drill, [drawn(0, at(4, 0), "", each("", "E", "EEW")), drawn(0, at(5, 0), "", "E")])
+  expect not stranded.passes and stranded.problems == [:no_retreat, none]
+  expect judge(drill, [drawn(0, at(5, 0), "E")]).passes
+}
+
+test "an empty plan doesn't pass" { expect not judge(drill_on("*.@"), []).passes }
+
+test "a line saves what's behind it" {
+  drill = drill_on("======= =*...H@ =======")
+  expect damage(drill, judge(drill, []).played) == Damage { hectares: 5, houses: 1 }
+  expect damage(drill, judge(drill, [drawn(0, at(4, 1), "")]).played) == Damage { hectares: 3 }
+  open = drill_on("*@")
+  expect damage(open, judge(open, []).played) == Damage { hectares: 1, escapes: true }
+}
+
+test "the minutes that are shown agree with the verdict" (seed: u64) {
+  (drill, stretches) = random_plan(seed)
+  judged = judge(drill, stretches)
+  for index, job in judged.played.jobs {
+    work = pinch(judged.played.arrivals, work_deadlines(job))
+    if work is some(least) and least.minutes <= 0 { expect judged.problems[index] == :unfinished }
+    retreat = pinch(judged.played.arrivals, job.retreat)
+    if retreat is some(least) and least.minutes < max(drill.margin, 1) {
+      expect not judged.passes
+    } else {
+      expect judged.problems[index] != :lacks_margin
+    }
+  }
+}
