@@ -42,3 +42,7 @@ pub fn Exercise.height(self) -> Size { @rows.size }
 
 // Returns none for a cell that's off the map.
 pub fn Exercise.terrain(self, cell: Cell) -> Terrain? { (try @rows.get(cell.y)).get(cell.x) }
+
+pub fn Exercise.conditions(self) -> Text {
+  "Wind from {@wind.from.label} {@wind.speed} km/h, margin {@margin} min"
+}

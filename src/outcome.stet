@@ -52,3 +52,7 @@ fn beats_fire(job: Job, arrivals: Arrivals) -> Bool {
 pub fn is_reached_by(arrivals: Arrivals, cell: Cell, minute: Int) -> Bool {
   arrivals.get(cell) is some(arrival) and arrival <= minute
 }
+
+pub fn Outcome.last_arrival(self) -> Int {
+  @arrivals.values().max() else panic("the fire always arrives where it starts")
+}
