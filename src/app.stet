@@ -1,19 +1,113 @@
 // The state of the interface, and what a member can do to it. It knows nothing of keys or screens.
 import ./board { Board }
 import ./grid { Cell, Direction }
+import ./plan { Stretch }
+
+// What the cursor adds to the selected stretch as it moves.
+pub type Pen = lifted | stretch | retreat
 
 pub data App {
-  // It's frozen because the event loop copies the App for every key.
+  // The large parts are frozen because the event loop copies the App for every key.
   board: Frozen<Board>,
+  // Earlier plans, for undo.
+  history: List<Frozen<List<Stretch>>> = [],
   cursor: Cell,
+  pen: Pen = :lifted,
+  // A position in the plan. It's none only while the plan is empty.
+  selected: Size?,
+  // Why the last key was refused.
+  notice: Text = "",
   shows_minutes: Bool = false,
 }
 
 pub fn App.new(take opened: Board) -> App {
-  App { cursor: opened.drill.staging, board: Frozen.of(opened) }
+  selected: Size? = if opened.stretches.is_empty() { none } else { 0 }
+  App { cursor: opened.drill.staging, selected, board: Frozen.of(opened) }
+}
+
+// Every change to the plan comes through here. Returns false, with a notice, if it's refused.
+fn App.change(edit self, apply: fn(edit List<Stretch>)) -> ignorable Bool {
+  var stretches = copy @board.stretches
+  apply(edit stretches)
+  changed = Board.new(@board.drill, stretches) catch flaw {
+    @notice = "Can't do that: {flaw.message}."
+    return false
+  }
+
+  @board = Frozen.of(changed)
+  true
+}
+
+// Makes a change that undo will go back to the start of.
+fn App.begin_change(edit self, apply: fn(edit List<Stretch>)) -> ignorable Bool {
+  before = @board.stretches
+  if not @change(apply) { return false }
+  @history.push(Frozen.of(before))
+  true
+}
+
+pub fn App.undo(edit self) {
+  before = @history.pop() else return @notice.add("There's nothing to undo.")
+  @change((edit stretches) => stretches = before)
+  @pen = :lifted
+  @select_near(@selected else 0)
+}
+
+fn App.select_near(edit self, index: Size) {
+  @selected = Size.of(min(index, @board.stretches.size - 1))
+}
+
+// A new stretch goes to the crew that has the fewest.
+pub fn App.start_stretch(edit self) {
+  loads = List.filled_by(
+    @board.drill.crews.size,
+    crew => @board.stretches.count(each => each.crew == crew),
+  )
+  crew = loads.find_min_by(load => load) else panic("an exercise has a crew")
+  started = Stretch { crew, cells: [@cursor] }
+  if @begin_change((edit stretches) => stretches.push(started)) {
+    @selected = @board.stretches.size - 1
+    @pen = :stretch
+  }
+}
+
+// Rubs out the selected stretch's retreat, so that it can be marked again.
+pub fn App.start_retreat(edit self) {
+  index = @selected else return
+  @begin_change((edit stretches) => stretches[index].retreat.clear())
+  @cursor = @board.stretches[index].end()
+  @continue_retreat()
+}
+
+// A retreat ends by itself on safe ground.
+fn App.continue_retreat(edit self) {
+  @pen = if @board.drill.terrain(@cursor) == :safe { :lifted } else { :retreat }
+}
+
+pub fn App.finish_drawing(edit self) {
+  if @pen == :stretch { @start_retreat() } else { @pen = :lifted }
 }
 
 pub fn App.move(edit self, direction: Direction) {
   next = @cursor.step(direction)
-  if @board.drill.terrain(next) is not none { @cursor = next }
+  if @board.drill.terrain(next) is none { return }
+  if @pen == :lifted or @draw_to(next) { @cursor = next }
+  if @pen == :retreat { @continue_retreat() }
+}
+
+// A step back the way that the pen came rubs out its last step.
+fn App.draw_to(edit self, next: Cell) -> Bool {
+  index = @selected else panic("the pen draws on the selected stretch")
+  var stretch = @board.stretches[index]
+  path = stretch.cells + stretch.retreat
+  is_backward = path.get(path.size - 2) == next
+  if @pen == :stretch {
+    if is_backward { stretch.cells.pop() } else { stretch.cells.push(next) }
+  } else if is_backward and not stretch.retreat.is_empty() {
+    stretch.retreat.pop()
+  } else {
+    stretch.retreat.push(next)
+  }
+
+  @change((edit stretches) => stretches[index] = stretch)
 }

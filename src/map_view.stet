@@ -3,7 +3,9 @@ import extra/tui { Color, Frame, Run, Style }
 import ./app { App }
 import ./exercise { Terrain }
 import ./grid { Cell }
-import ./verdict
+import ./plan
+import ./timetable { Visit }
+import ./verdict { Band }
 
 const black = Color.numbered(16)
 const white = Color.numbered(231)
@@ -25,6 +27,14 @@ table terrain_look(terrain: Terrain) -> (Str, u8, u8) {
 pub const fire_shades: [(Int, u8); 3] = [(20, 124), (40, 88), (60, 52)]
 pub const last_fire_shade: u8 = 58
 
+// The sign says the same as the color, for those who can't tell red from green.
+pub table band_look(band: Band) -> (Color, Char) {
+  :too_late      => (:numbered(196), '!')
+  :tight         => (:numbered(220), '?')
+  :enough        => (:numbered(46), ' ')
+  :never_reached => (:numbered(51), ' ')
+}
+
 pub fn terrain_tile(terrain: Terrain) -> Run {
   (text, ink, ground) = terrain_look(terrain)
   Run { text, style: Style { color: :numbered(ink), background: :numbered(ground) } }
@@ -35,10 +45,11 @@ pub fn paint(edit frame: Frame, state: App) {
   width = cell_width(state)
   (left, right) = visible_span(state.cursor.x, frame.columns / width, drill.width())
   (top, bottom) = visible_span(state.cursor.y, frame.rows, drill.height())
+  marks = plan_marks(state)
   for y in top..bottom {
     for x in left..right {
       cell = Cell { x, y }
-      var tile = ground_tile(state, cell)
+      var tile = copy marks.get(cell)?.tile else ground_tile(state, cell)
       if state.shows_minutes and state.board.judged.played.arrivals.get(cell) is some(minute) {
         tile.text = "{minute} ".pad_start(width)
       }
@@ -76,4 +87,55 @@ fn ground_tile(state: App, cell: Cell) -> Run {
   if cell == drill.staging { tile.text = "@@" }
   if cell == drill.ignition { (tile.text, tile.style.color) = ("**", white) }
   tile
+}
+
+// Where marks share a cell, the one with the lowest rank shows: a warning before anything else, and
+// then a stretch before a route.
+data Mark { tile: Run, rank: (Int, Bool) }
+
+fn plan_marks(state: App) -> Map<Cell, Mark> {
+  played = state.board.judged.played
+  var marks = Map<Cell, Mark>()
+  for index, job in played.jobs {
+    for visit in verdict.work_deadlines(job) {
+      band = if played.holds[index] { band_of(state, visit) } else { :too_late }
+      var mark = mark_for(plan.letter(index), band, is_route: false)
+      mark.tile.style.underline = state.selected == index
+      place(edit marks, visit.cell, mark)
+    }
+
+    for step in 1..job.retreat.size {
+      visit = job.retreat[step]
+      symbol = arrow(job.retreat[step - 1].cell, visit.cell)
+      place(edit marks, visit.cell, mark_for(symbol, band_of(state, visit), is_route: true))
+    }
+  }
+
+  if state.selected is some(index) {
+    for visit in played.jobs[index].approach {
+      place(edit marks, visit.cell, mark_for("o", band_of(state, visit), is_route: true))
+    }
+  }
+
+  marks
+}
+
+fn band_of(state: App, visit: Visit) -> Band {
+  verdict.band(verdict.spare(state.board.judged.played.arrivals, visit), state.board.drill.margin)
+}
+
+fn mark_for(symbol: Str, band: Band, is_route: Bool) -> Mark {
+  (color, sign) = band_look(band)
+  style = Style { color, background: black, bold: true, reverse: not is_route }
+  urgency = min(Int(band), Int(Band.enough))
+  Mark { tile: Run { text: "{symbol}{sign}".first_bytes(2), style }, rank: (urgency, is_route) }
+}
+
+fn place(edit marks: Map<Cell, Mark>, cell: Cell, take mark: Mark) {
+  if marks.get(cell) is some(other) and other.rank <= mark.rank { return }
+  marks[cell] = mark
+}
+
+fn arrow(from: Cell, to: Cell) -> Str {
+  if to.x > from.x { ">" } else if to.x < from.x { "<" } else if to.y > from.y { "v" } else { "^" }
 }

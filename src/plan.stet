@@ -36,3 +36,9 @@ pub fn Stretch.flaw(self, drill: Exercise) -> Flaw? {
 
   if travel.route(drill, drill.staging, path[0]) is none { :no_way_in } else { none }
 }
+
+// Stretches are called A to Z, then AA, AB and so on.
+pub fn letter(index: Size) -> Text {
+  last = Char(u8(index % 26) + 'A')
+  if index < 26 { "{last}" } else { "{letter(index / 26 - 1)}{last}" }
+}

@@ -11,3 +11,5 @@ test "a stretch needs a real crew, and unbroken ground that it can get to" {
   expect Stretch { crew: 0, cells: [at(1, 0), at(2, 1)] }.flaw(drill) == :has_gap
   expect Stretch { crew: 0, cells: [at(2, 1)], retreat: [at(0, 1)] }.flaw(drill) == :has_gap
 }
+
+expect [0, 25, 26, 702].map(index => letter(index)) == ["A", "Z", "AA", "AAA"]

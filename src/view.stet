@@ -1,21 +1,14 @@
-// What the screen shows, and what each key does.
+// What the screen shows.
 import extra/term_ui as ui
 import extra/tui { Key, Run, Style }
-import ./app { App }
-import ./grid { Direction }
+import ./app { App, Pen }
+import ./keys
 import ./map_view
 import ./verdict
 
 const bold = Style { bold: true }
+const alarm = Style { color: :red, bold: true }
 
-const movement_keys: [(Key, Char, Direction); 4] = [
-  (:up, 'k', :north),
-  (:right, 'l', :east),
-  (:down, 'j', :south),
-  (:left, 'h', :west),
-]
-
-// This runs again after every key or timer, so it changes the state only inside a handler.
 pub fn show(edit state: App) {
   heading(state)
   ui.row(height: :fill, gap: 1, () => {
@@ -27,17 +20,9 @@ pub fn show(edit state: App) {
   })
 
   ui.label(cursor_text(state))
-  keys(edit state)
+  status_line(state)
+  keys.on_map(edit state)
   ui.key_help()
-}
-
-fn keys(edit state: App) {
-  for (arrow, letter, direction) in movement_keys {
-    if ui.is_pressed(arrow) or ui.is_pressed(:char(letter)) { state.move(direction) }
-  }
-
-  if ui.is_pressed(:char('m'), help: "minutes") { state.shows_minutes = not state.shows_minutes }
-  if ui.is_pressed(:char('q'), help: "quit") { ui.quit() }
 }
 
 fn heading(state: App) {
@@ -67,4 +52,15 @@ fn cursor_text(state: App) -> Text {
   minute = played.arrivals.get(state.cursor) else return "{place}: the fire never arrives."
   verb = if verdict.has_fuel(drill, played, state.cursor) { "arrives" } else { "stops here" }
   "{place}: the fire {verb} at minute {minute}."
+}
+
+table prompt(pen: Pen) -> Str {
+  :lifted  => ""
+  :stretch => "Drawing a stretch: steer with the arrows, or step back to rub out."
+  :retreat => "Marking its retreat: steer with the arrows to safe ground (SS)."
+}
+
+fn status_line(state: App) {
+  if not state.notice.is_empty() { return ui.label(state.notice, style: alarm) }
+  ui.label(prompt(state.pen), style: bold)
 }

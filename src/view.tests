@@ -42,3 +42,21 @@ test "a map that doesn't fit follows the cursor" {
 test "a screen of any size can be drawn" (columns: u8, rows: u8) {
   _ = frame_after("", (Int(columns), Int(rows)))
 }
+
+// The color in which this text is first drawn, other than under the cursor, which is black on
+// white.
+fn color_of(frame: tui.Frame, text: Str) -> tui.Color? {
+  runs = frame.runs().flat_map(row => row).filter(run => run.style.background != :numbered(231))
+  runs.first_where(run => run.text.contains(text))?.style.color
+}
+
+test "a stretch turns from green to yellow to red as it grows too long" {
+  expect color_of(frame_after("kkkk jjj"), "A ") == map_view.band_look(:enough).0
+  expect color_of(frame_after("k kkkkkkkkhhhhh"), "A?") == map_view.band_look(:tight).0
+  late = frame_after("k kkkkkkkkhhhhhhhhh")
+  expect color_of(late, "A!") == map_view.band_look(:too_late).0 and not late.text().contains("A?")
+}
+
+test "a retreat toward the fire is colored step by step" {
+  expect screen_after("kkkkkkk  " + "h".repeat(12)).contains("<!<!<?< < < < A ")
+}

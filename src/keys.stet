@@ -1,0 +1,39 @@
+// What each key does. The view runs many times for one key, so the state changes only in a handler.
+import extra/term_ui as ui
+import extra/tui { Key }
+import ./app { App }
+import ./grid { Direction }
+
+const movement_keys: [(Key, Char, Direction); 4] = [
+  (:up, 'k', :north),
+  (:right, 'l', :east),
+  (:down, 'j', :south),
+  (:left, 'h', :west),
+]
+
+pub fn on_map(edit state: App) {
+  // A notice stays until the next key.
+  ui.intercept_keys(_ => {
+    state.notice.clear()
+    false
+  })
+
+  for (arrow, letter, direction) in movement_keys {
+    if ui.is_pressed(arrow) or ui.is_pressed(:char(letter)) { state.move(direction) }
+  }
+
+  if state.pen == :lifted { while_looking(edit state) } else { while_drawing(edit state) }
+  if ui.is_pressed(:char('m'), help: "minutes") { state.shows_minutes = not state.shows_minutes }
+  if ui.is_pressed(:char('q'), help: "quit") { ui.quit() }
+}
+
+fn while_drawing(edit state: App) {
+  if ui.is_pressed(:char(' '), help: "done") or ui.is_pressed(:enter) { state.finish_drawing() }
+  if ui.is_pressed(:escape, help: "cancel") { state.undo() }
+}
+
+fn while_looking(edit state: App) {
+  if ui.is_pressed(:char(' '), help: "draw") { state.start_stretch() }
+  if ui.is_pressed(:char('r')) { state.start_retreat() }
+  if ui.is_pressed(:char('u'), help: "undo") { state.undo() }
+}

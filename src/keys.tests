@@ -1,0 +1,51 @@
+import ./board { Board }
+import ./fixtures { at, drawn, drill_on }
+import ./plan { Stretch }
+
+const escape = "\x1b"
+
+// The cursor starts at (4, 1).
+fn after(typed: Str) -> App {
+  var state = App.new(Board.new(drill_on("*....~. ....@~."), []))
+  var session = ui.Session.new((80, 24))
+  session.send_keys(typed, uses_alt: false)
+  _ = session.render((edit provider) => with ui.View = edit provider { on_map(edit state) })
+  state
+}
+
+fn plan_after(typed: Str) -> List<Stretch> { after(typed).board.stretches }
+
+test "a stretch is drawn, and then its retreat, which ends on safe ground" {
+  expect plan_after("hh k lljhh") == [drawn(0, at(2, 1), "N", "EES")]
+}
+
+test "a step back rubs out, but a retreat can start back along its stretch" {
+  expect plan_after("h hhl") == [drawn(0, at(3, 1), "W")]
+  expect plan_after("h h l") == [drawn(0, at(3, 1), "W", "E")]
+  expect plan_after("h h lh") == [drawn(0, at(3, 1), "W")]
+}
+
+test "water is refused with a reason, which the next key clears" {
+  blocked = after("k l")
+  expect blocked.cursor == at(4, 0) and blocked.notice.contains("can't go into water")
+  expect after("k lh").notice == ""
+  cut_off = after("ll ")
+  expect cut_off.board.stretches.is_empty() and cut_off.pen == :lifted
+  expect cut_off.notice.contains("water cuts that ground off")
+}
+
+test "r marks the retreat again, and Esc puts back what was there" {
+  expect plan_after("h  lrklj") == [drawn(0, at(3, 1), "", "NES")]
+  expect plan_after("h  lrk{escape}") == [drawn(0, at(3, 1), "", "E")]
+  expect plan_after("h hh{escape}").is_empty()
+}
+
+test "u takes back a retreat, and then its stretch" {
+  expect plan_after("h  lu") == [drawn(0, at(3, 1), "")]
+  expect after("h  luu").selected is none
+  expect after("h  luuu").notice == "There's nothing to undo."
+}
+
+test "a new stretch goes to the least busy crew" {
+  expect plan_after("h  l".repeat(3)).map(stretch => stretch.crew) == [0, 1, 0]
+}
