@@ -35,6 +35,10 @@ pub table band_look(band: Band) -> (Color, Char) {
   :never_reached => (:numbered(51), ' ')
 }
 
+pub fn band_style(band: Band) -> Style {
+  Style { color: band_look(band).0, background: black, bold: true, reverse: true }
+}
+
 pub fn terrain_tile(terrain: Terrain) -> Run {
   (text, ink, ground) = terrain_look(terrain)
   Run { text, style: Style { color: :numbered(ink), background: :numbered(ground) } }
@@ -125,8 +129,8 @@ fn band_of(state: App, visit: Visit) -> Band {
 }
 
 fn mark_for(symbol: Str, band: Band, is_route: Bool) -> Mark {
-  (color, sign) = band_look(band)
-  style = Style { color, background: black, bold: true, reverse: not is_route }
+  (_, sign) = band_look(band)
+  style = Style { ..band_style(band), reverse: not is_route }
   urgency = min(Int(band), Int(Band.enough))
   Mark { tile: Run { text: "{symbol}{sign}".first_bytes(2), style }, rank: (urgency, is_route) }
 }

@@ -2,8 +2,10 @@
 import extra/term_ui as ui
 import extra/tui { Key, Run, Style }
 import ./app { App, Pen }
+import ./debrief
 import ./keys
 import ./map_view
+import ./sidebar
 import ./verdict
 
 const bold = Style { bold: true }
@@ -13,14 +15,15 @@ pub fn show(edit state: App) {
   heading(state)
   ui.row(height: :fill, gap: 1, () => {
     ui.canvas((edit frame) => map_view.paint(edit frame, state))
-    ui.column(width: :fixed(27), () => {
-      ui.spacer()
-      fire_legend()
-    })
+    sidebar.show(state)
   })
 
-  ui.label(cursor_text(state))
-  status_line(state)
+  ui.row(gap: 1, () => {
+    ui.label(cursor_text(state), width: :fill)
+    ui.label(prompt(state.pen), style: Style { reverse: true })
+  })
+
+  ui.column(height: :fixed(2), () => status(state))
   keys.on_map(edit state)
   ui.key_help()
 }
@@ -31,17 +34,6 @@ fn heading(state: App) {
     ui.label(drill.name, style: bold, width: :fill)
     ui.label(drill.conditions())
   })
-}
-
-fn fire_legend() {
-  var runs = map_view.fire_shades.map(((minute, shade)) => swatch(" <{minute} ", shade))
-  runs.push(swatch(" later ", map_view.last_fire_shade))
-  ui.label("Minute that it burns", style: bold)
-  ui.styled_text(runs, wraps: false)
-}
-
-fn swatch(text: Str, shade: u8) -> Run {
-  Run { text, style: Style { color: :numbered(231), background: :numbered(shade) } }
 }
 
 fn cursor_text(state: App) -> Text {
@@ -56,11 +48,13 @@ fn cursor_text(state: App) -> Text {
 
 table prompt(pen: Pen) -> Str {
   :lifted  => ""
-  :stretch => "Drawing a stretch: steer with the arrows, or step back to rub out."
-  :retreat => "Marking its retreat: steer with the arrows to safe ground (SS)."
+  :stretch => " Steer the stretch "
+  :retreat => " Steer its retreat to SS "
 }
 
-fn status_line(state: App) {
-  if not state.notice.is_empty() { return ui.label(state.notice, style: alarm) }
-  ui.label(prompt(state.pen), style: bold)
+fn status(state: App) {
+  if not state.notice.is_empty() { return ui.text(state.notice, style: alarm) }
+  index = state.selected
+    else return ui.text("Move with the arrows to where a stretch should start, and press Space.")
+  ui.text(debrief.stretch_text(state.board, index))
 }

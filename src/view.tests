@@ -43,10 +43,9 @@ test "a screen of any size can be drawn" (columns: u8, rows: u8) {
   _ = frame_after("", (Int(columns), Int(rows)))
 }
 
-// The color in which this text is first drawn, other than under the cursor, which is black on
-// white.
+// The color of the plan's first mark that has this text. Marks are drawn on black.
 fn color_of(frame: tui.Frame, text: Str) -> tui.Color? {
-  runs = frame.runs().flat_map(row => row).filter(run => run.style.background != :numbered(231))
+  runs = frame.runs().flat_map(row => row).filter(run => run.style.background == :numbered(16))
   runs.first_where(run => run.text.contains(text))?.style.color
 }
 
@@ -59,4 +58,11 @@ test "a stretch turns from green to yellow to red as it grows too long" {
 
 test "a retreat toward the fire is colored step by step" {
   expect screen_after("kkkkkkk  " + "h".repeat(12)).contains("<!<!<?< < < < A ")
+}
+
+test "the verdict follows each key" {
+  expect screen_after("").contains("NO PLAN YET")
+  expect screen_after("kkkk jj ").contains(each("PLAN FAILS", "none!", "Steer its retreat"))
+  expect screen_after("kkkk jj jj")
+    .contains(each("PLAN PASSES", "A (Grader) is cleared from minute 8 to 14"))
 }

@@ -1,0 +1,62 @@
+// Puts a verdict into words.
+import ./board { Board }
+import ./plan
+import ./timetable
+import ./verdict
+
+pub fn headline(shown: Board) -> Str {
+  if shown.stretches.is_empty() { return "NO PLAN YET" }
+  if shown.judged.passes { "PLAN PASSES" } else { "PLAN FAILS" }
+}
+
+pub fn damage_text(shown: Board) -> Text {
+  damage = verdict.damage(shown.drill, shown.judged.played)
+  houses = damage.houses.with_noun("house", "houses")
+  fate = if damage.escapes { "runs off the map" } else { "is contained" }
+  "Burnt: {damage.hectares} ha, {houses}.\nThe fire {fate}."
+}
+
+pub fn stretch_text(shown: Board, index: Size) -> Text {
+  name = "{plan.letter(index)} ({shown.drill.crews[shown.stretches[index].crew].name})"
+  if shown.judged.problems[index] == :unfinished {
+    return "{name} is never finished: {why_unfinished(shown, index)}."
+  }
+
+  "{name} {work_text(shown, index)}. {retreat_text(shown, index)}."
+}
+
+fn why_unfinished(shown: Board, index: Size) -> Text {
+  played = shown.judged.played
+  job = played.jobs[index]
+  if timetable.previous(shown.stretches, index) is some(earlier) and not played.holds[earlier] {
+    return "its crew doesn't finish {plan.letter(earlier)}"
+  }
+
+  if verdict.pinch(played.arrivals, job.approach) is some(least) and least.minutes <= 0 {
+    return "the fire cuts off the way in, at {least.cell.label()}"
+  }
+
+  least = verdict.pinch(played.arrivals, verdict.work_deadlines(job)) else panic("it was late")
+  arrival = job.finish + least.minutes
+  "it needs until minute {job.finish}, and the fire is at {least.cell.label()} by minute {arrival}"
+}
+
+fn work_text(shown: Board, index: Size) -> Text {
+  played = shown.judged.played
+  job = played.jobs[index]
+  cleared = "is cleared from minute {job.start} to {job.finish}"
+  match verdict.pinch(played.arrivals, verdict.work_deadlines(job)) {
+    some(least) => "{cleared}, with {least.minutes} min to spare"
+    none => "{cleared}, and the fire never reaches it"
+  }
+}
+
+fn retreat_text(shown: Board, index: Size) -> Text {
+  played = shown.judged.played
+  problem = shown.judged.problems[index]
+  if problem == :no_retreat { return "It has no retreat to safe ground" }
+  least = verdict.pinch(played.arrivals, played.jobs[index].retreat)
+    else return "The fire never reaches its retreat"
+  shortfall = if problem == :lacks_margin { ", which lacks the margin" } else { "" }
+  "Its retreat has {least.minutes} min to spare at {least.cell.label()}{shortfall}"
+}
