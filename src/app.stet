@@ -2,6 +2,7 @@
 import ./board { Board }
 import ./grid { Cell, Direction }
 import ./plan { Stretch }
+import ./timetable
 
 // What the cursor adds to the selected stretch as it moves.
 pub type Pen = lifted | stretch | retreat
@@ -110,4 +111,44 @@ fn App.draw_to(edit self, next: Cell) -> Bool {
   }
 
   @change((edit stretches) => stretches[index] = stretch)
+}
+
+// Selects the next stretch, or the one before if `offset` is -1, and brings it into view.
+pub fn App.select_next(edit self, offset: Int) {
+  current = @selected else return
+  index = (current + offset).floor_mod(@board.stretches.size)
+  @selected = index
+  @cursor = @board.stretches[index].cells[0]
+}
+
+pub fn App.assign(edit self, crew: Size) {
+  index = @selected else return
+  if @board.stretches[index].crew == crew { return }
+
+  // While the pen is down, this is part of the drawing, so that Esc still cancels all of that.
+  if @pen == :lifted {
+    @begin_change((edit stretches) => stretches[index].crew = crew)
+  } else {
+    @change((edit stretches) => stretches[index].crew = crew)
+  }
+}
+
+pub fn App.assign_next_crew(edit self) {
+  index = @selected else return
+  @assign((@board.stretches[index].crew + 1) % @board.drill.crews.size)
+}
+
+// Swaps the selected stretch with the one that its crew does before it.
+pub fn App.do_earlier(edit self) {
+  index = @selected else return
+  earlier = timetable.previous(@board.stretches, index)
+    else return @notice.add("That's already its crew's first stretch.")
+  @begin_change((edit stretches) => stretches.swap(index, earlier))
+  @selected = earlier
+}
+
+pub fn App.remove_stretch(edit self) {
+  index = @selected else return
+  @begin_change((edit stretches) => { stretches.remove(index) })
+  @select_near(index)
 }

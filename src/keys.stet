@@ -23,6 +23,11 @@ pub fn on_map(edit state: App) {
   }
 
   if state.pen == :lifted { while_looking(edit state) } else { while_drawing(edit state) }
+  for crew, digit in "123456789".char_list() {
+    if ui.is_pressed(:char(digit)) { state.assign(crew) }
+  }
+
+  if ui.is_pressed(:char('c'), help: "crew") { state.assign_next_crew() }
   if ui.is_pressed(:char('m'), help: "minutes") { state.shows_minutes = not state.shows_minutes }
   if ui.is_pressed(:char('q'), help: "quit") { ui.quit() }
 }
@@ -35,5 +40,9 @@ fn while_drawing(edit state: App) {
 fn while_looking(edit state: App) {
   if ui.is_pressed(:char(' '), help: "draw") { state.start_stretch() }
   if ui.is_pressed(:char('r')) { state.start_retreat() }
+  if ui.is_pressed(:tab, help: "next") { state.select_next(1) }
+  if ui.is_pressed(:tab, mods: :shift) { state.select_next(-1) }
+  if ui.is_pressed(:char('e')) { state.do_earlier() }
+  if ui.is_pressed(:char('x')) or ui.is_pressed(:delete) { state.remove_stretch() }
   if ui.is_pressed(:char('u'), help: "undo") { state.undo() }
 }

@@ -49,3 +49,27 @@ test "u takes back a retreat, and then its stretch" {
 test "a new stretch goes to the least busy crew" {
   expect plan_after("h  l".repeat(3)).map(stretch => stretch.crew) == [0, 1, 0]
 }
+
+// These start at x = 3, 2 and 1.
+const three_stretches = "h  lhh  llhhh  lll"
+
+fn starts_after(typed: Str) -> List<Int> {
+  plan_after(three_stretches + typed).map(stretch => stretch.cells[0].x)
+}
+
+test "a digit or c chooses the crew, even while drawing" {
+  expect plan_after(each("h 2 l", "h  l2", "h  lc", "h  lccc")) == [drawn(1, at(3, 1), "", "E")]
+  expect after("h  l3").notice == "Can't do that: there's no such crew."
+  expect plan_after("h 2{escape}").is_empty()
+}
+
+test "Tab goes round the stretches, and x removes the selected one" {
+  expect starts_after("\tx") == [2, 1]
+  expect starts_after("\x1b[Zx") == [3, 1]
+  expect starts_after("xxxx").is_empty()
+  expect starts_after("xxxxuuu") == [3, 2, 1]
+}
+
+test "e moves a stretch ahead of its crew's one before" {
+  expect starts_after(each("e", "ee")) == [1, 2, 3]
+}

@@ -1,5 +1,7 @@
 // A Session runs the view with no terminal.
+import random
 import ./board { Board }
+import ./fixtures
 import ./map_file
 
 fn practice() -> App {
@@ -65,4 +67,21 @@ test "the verdict follows each key" {
   expect screen_after("kkkk jj ").contains(each("PLAN FAILS", "none!", "Steer its retreat"))
   expect screen_after("kkkk jj jj")
     .contains(each("PLAN PASSES", "A (Grader) is cleared from minute 8 to 14"))
+}
+
+test "whatever is pressed, the plan is valid and the pen is at its end" (seed: u64) {
+  var state = App.new(Board.new(fixtures.drill_on("*..%~. ..@.~. .T.=.S"), []))
+  var session = ui.Session.new((60, 16)), rng = random.new(seed)
+  _ = render(edit session, edit state)
+  for _ in 0..60 {
+    events = session.active_events().filter(event => event is not :key(:char('q'), _))
+    session.send_event(events[rng.below(events.size)])
+    _ = render(edit session, edit state)
+    stretches = state.board.stretches
+    expect stretches.all(stretch => stretch.flaw(state.board.drill) is none)
+    expect (state.selected is none) == stretches.is_empty()
+    if state.pen != :lifted {
+      expect state.selected is some(index) and stretches[index].retreat_end() == state.cursor
+    }
+  }
 }
