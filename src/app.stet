@@ -18,6 +18,8 @@ pub data App {
   selected: Size?,
   // Why the last key was refused.
   notice: Text = "",
+  // Why the plan on the screen isn't in its file.
+  save_failure: Text? = none,
   shows_minutes: Bool = false,
 }
 

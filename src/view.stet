@@ -29,6 +29,7 @@ pub fn show(edit state: App) {
 }
 
 fn heading(state: App) {
+  if state.save_failure is some(reason) { ui.text("NOT SAVED: {reason}", style: alarm) }
   drill = state.board.drill
   ui.row(gap: 2, () => {
     ui.label(drill.name, style: bold, width: :fill)

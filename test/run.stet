@@ -15,7 +15,8 @@ fn wait_for(terminal: net.Conn, edit screen: tui.Pane, text: Str) {
   }
 }
 
-fn main() {
+// Runs the program until it shows `first`, types the keys, waits for `then`, and quits.
+fn session(first: Str, keys: Str, then: Str) {
   program = settings.program("PROGRAM") else panic("PROGRAM isn't set")
   options = exec.Start {
     input: :terminal,
@@ -25,16 +26,20 @@ fn main() {
     input_permit: exec.any_input(),
   }
 
-  // To pass arguments, write "{program} ARG" in place of `program`.
-  :started(child) = exec.start(program, options) else panic("it didn't start")
+  :started(child) = exec.start("{program} plan.json", options) else panic("it didn't start")
   terminal = Exec.stream(child, :input) else panic("it has no terminal")
   var screen = tui.Pane.new(80, 24, 0)
-  wait_for(terminal, edit screen, "Wombat Flat")
-  terminal.add("k".bytes)
-  wait_for(terminal, edit screen, "18,15 grass")
+  wait_for(terminal, edit screen, first)
+  terminal.add(keys.bytes)
+  wait_for(terminal, edit screen, then)
   terminal.add("q".bytes)
 
   // Read to the end, since it can't end while the terminal's buffer is full.
   while tasks.limit_waits(10s, () => terminal.next()) is not none {}
   if not exec.wait_for_end(child) is :exited(0) { panic("it didn't end cleanly") }
+}
+
+fn main() {
+  session("NO PLAN YET", "kkkk jj jj", "PLAN PASSES")
+  session("PLAN PASSES", "r", "PLAN FAILS")
 }

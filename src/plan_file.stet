@@ -1,0 +1,82 @@
+// The file that keeps a plan for the debriefing.
+import io
+import json { Json }
+import ./board { Board }
+import ./map_file
+import ./plan { Stretch }
+
+// A plan carries its own copy of the map, so its minutes don't change when the instructor's does.
+data Saved { map: Text, stretches: List<Stretch> }
+Saved is Json { is_saved = true }
+
+pub data FileProblem { message: Text }
+
+pub type PlanFile {
+  map: Text,
+  // The plan that's safely stored. It's none after a failed save, which may or may not have landed.
+  stored: List<Stretch>?,
+  // What the file may hold, unless someone else has changed it.
+  own_contents: List<Text>,
+}
+
+// Opens a saved plan, or starts one on `map` or the practice map. That isn't saved until it
+// changes.
+pub fn open(path: Path, map: Text?) -> (PlanFile, Board) {
+  contents = read_if_there(path)
+  saved = match contents {
+    some(text) => json.decode_saved<Saved>(text) catch e {
+      fail FileProblem { message: "that file doesn't hold a plan: {e}" }
+    }
+    none => Saved { map: map else map_file.practice_map, stretches: [] }
+  }
+
+  if map is some(given) and given != saved.map {
+    fail FileProblem {
+      message: "that plan was drawn on another map, so leave out --map to open it",
+    }
+  }
+
+  drill = map_file.parse(saved.map) catch e {
+    fail FileProblem { message: "the map isn't valid: {e.message}" }
+  }
+
+  opened = Board.new(drill, saved.stretches) catch flaw {
+    fail FileProblem { message: "the plan isn't valid: {flaw.message}" }
+  }
+
+  own_contents: List<Text> = if contents is some(text) { [text] } else { [] }
+  (PlanFile { map: saved.map, stored: saved.stretches, own_contents }, opened)
+}
+
+fn read_if_there(path: Path) -> Text? {
+  io.read_text(path) catch e {
+    if e.reason is :missing { return none }
+    fail FileProblem { message: "can't read the plan: {e}" }
+  }
+}
+
+pub fn PlanFile.holds(self, stretches: [Stretch]) -> Bool {
+  @stored is some(stored) and stored == stretches
+}
+
+pub fn PlanFile.contents_for(self, stretches: [Stretch]) -> Text {
+  json.encode(Saved { map: @map, stretches: copy stretches })
+}
+
+// Won't overwrite what someone else has saved there meanwhile.
+pub fn PlanFile.save(edit self, path: Path, stretches: [Stretch]) {
+  if @holds(stretches) { return }
+  contents = @contents_for(stretches)
+  @stored = none
+  @own_contents.push_unique(contents)
+  io.update(path, wait: 1s, found => {
+    if found is some(bytes) and not @own_contents.any(own => own.bytes == bytes) {
+      fail io.error(path, :changed)
+    }
+
+    copy contents.bytes
+  })
+
+  @stored = copy stretches
+  @own_contents = [contents]
+}

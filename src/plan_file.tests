@@ -1,0 +1,135 @@
+// These tests run the real main, several times on one simulated machine.
+import extra/tui
+import server/scenarios {
+  CommandResult, HostProcess, becomes_true, read_file, run_command, start_command, write_file,
+}
+import ./fixtures
+import ./main as program
+
+fn with_machine(scene: fn()) {
+  scenarios.run(program.main, autostart: false, () => {
+    write_file("map.txt", fixtures.map_text("*....@"))
+    scene()
+  })
+}
+
+fn screen_of(process: HostProcess) -> Text {
+  var pane = tui.Pane.new(80, 24, 0)
+  _ = pane.push(process.terminal_output().bytes)
+  pane.frame(0).text()
+}
+
+fn press(process: HostProcess, typed: Str, expected: Str) {
+  process.type_text(typed)
+  expect becomes_true(2s, () => screen_of(process).contains(expected))
+}
+
+fn start_showing(arguments: Str, expected: Str) -> HostProcess {
+  process = start_command(arguments, has_terminal: true)
+  press(process, "", expected)
+  process
+}
+
+fn quit(process: HostProcess) -> Int? {
+  process.type_text("q")
+  process.wait_for_exit(10s)
+}
+
+test "a plan is saved however the program ends, and keeps its own map" with scenarios {
+  ending = each("quit", "ctrl-c", "hang up", "killed later")
+  with_machine(() => {
+    first = start_showing("plan.json --map map.txt", "NO PLAN YET")
+    press(first, "hhh  lll", "PLAN PASSES")
+    match ending {
+      "quit" => first.type_text("q")
+      "ctrl-c" => first.type_text("\x03")
+      "hang up" => first.signal(:hup)
+      else => {
+        scenarios.wait(1s)
+        first.signal(:kill)
+      }
+    }
+
+    expect first.wait_for_exit(10s) is not none
+    write_file("map.txt", fixtures.map_text("*....@", wind: "W 90"))
+    expect quit(start_showing("plan.json", "from minute 6 to 8, with 12 min to spare")) == 0
+    expect run_command("plan.json --map map.txt").stderr.contains("drawn on another map")
+  })
+}
+
+test "two members on one file don't overwrite each other" with scenarios {
+  with_machine(() => {
+    first = start_showing("plan.json --map map.txt", "NO PLAN YET")
+    second = start_showing("plan.json --map map.txt", "NO PLAN YET")
+    first.type_text("h 1")
+    second.type_text("h 2")
+    scenarios.wait(3s)
+    is_first_saved = read_file("plan.json") is some(saved) and saved.contains(`"crew":0`)
+    (winner, loser) = if is_first_saved { (first, second) } else { (second, first) }
+    expect screen_of(loser).contains("NOT SAVED")
+    expect quit(winner) == 0 and quit(loser) == 1
+    kept = (read_file("plan.json") else "") + loser.terminal_output()
+    expect kept.contains(`"crew":0`) and kept.contains(`"crew":1`)
+  })
+}
+
+test "a save that fails at any step is tried again" with scenarios {
+  steps = each(0..16)
+  with_machine(() => {
+    process = start_showing("plan.json --map map.txt", "NO PLAN YET")
+    scenarios.set_disk_fault(:error_after(steps), optional: true)
+    process.type_text("h ")
+    scenarios.wait(1s)
+    press(process, "2", "A (Slow)")
+    scenarios.set_disk_fault(:ok)
+    scenarios.wait(1s)
+    expect not screen_of(process).contains("NOT SAVED")
+    expect read_file("plan.json") is some(saved) and saved.contains(`"crew":1`)
+    expect quit(process) == 0
+  })
+}
+
+test "a power cut during a save leaves the old plan or the new one" with scenarios {
+  delay = 25ms * each(0..24)
+  with_machine(() => {
+    process = start_showing("plan.json --map map.txt", "NO PLAN YET")
+    process.type_text("h  l")
+    scenarios.wait(1s)
+    scenarios.set_disk_fault(:slow(25ms), optional: true)
+    process.type_text("2")
+    scenarios.wait(program.save_interval + delay)
+    scenarios.power_loss()
+    scenarios.set_disk_fault(:ok)
+    expect quit(start_showing("plan.json", "PLAN PASSES")) == 0
+  })
+}
+
+test "a file that isn't a valid plan is refused, and left alone" with scenarios {
+  map = json.quote(fixtures.map_text("*....@"))
+  (stretch, reason) = each(
+    ("shopping", "doesn't hold a plan"),
+    (`{"crew":0,"cells":[]}`, "doesn't hold a plan"),
+    (`{"crew":2,"cells":[{"x":1,"y":0}]}`, "no such crew"),
+    (`{"crew":0,"cells":[{"x":1,"y":0}],"retreat":[{"x":5,"y":0}]}`, "has to be beside"),
+  )
+  contents = `{"map":` + map + `,"stretches":[` + stretch + "]}"
+  with_machine(() => {
+    write_file("plan.json", contents)
+    refused = run_command("plan.json")
+    expect refused.exit_code == 1 and refused.stderr.contains(reason)
+    expect read_file("plan.json") == contents
+  })
+}
+
+test "a map that's missing or wrong is refused" with scenarios {
+  with_machine(() => {
+    write_file("bad.txt", fixtures.map_text("*x@"))
+    expect run_command("plan.json --map bad.txt") == CommandResult {
+      exit_code: 1,
+      stderr: "firebreak: the map isn't valid: line 7: x isn't a map symbol\n",
+    }
+
+    expect run_command("plan.json --map none.txt").stderr.contains("can't read the map")
+    expect read_file("plan.json") is none
+  })
+}
