@@ -7,6 +7,8 @@ import ./timetable
 // What the cursor adds to the selected stretch as it moves.
 pub type Pen = lifted | stretch | retreat
 
+pub type Page = map | help | debriefing(report: Text)
+
 pub data App {
   // The large parts are frozen because the event loop copies the App for every key.
   board: Frozen<Board>,
@@ -20,6 +22,7 @@ pub data App {
   notice: Text = "",
   // Why the plan on the screen isn't in its file.
   save_failure: Text? = none,
+  page: Page = :map,
   shows_minutes: Bool = false,
 }
 

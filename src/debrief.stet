@@ -1,5 +1,6 @@
 // Puts a verdict into words.
 import ./board { Board }
+import ./outcome
 import ./plan
 import ./timetable
 import ./verdict
@@ -11,9 +12,12 @@ pub fn headline(shown: Board) -> Str {
 
 pub fn damage_text(shown: Board) -> Text {
   damage = verdict.damage(shown.drill, shown.judged.played)
-  houses = damage.houses.with_noun("house", "houses")
   fate = if damage.escapes { "runs off the map" } else { "is contained" }
-  "Burnt: {damage.hectares} ha, {houses}.\nThe fire {fate}."
+  "Burnt: {losses(damage)}.\nThe fire {fate}."
+}
+
+fn losses(damage: verdict.Damage) -> Text {
+  "{damage.hectares} ha, {damage.houses.with_noun("house", "houses")}"
 }
 
 pub fn stretch_text(shown: Board, index: Size) -> Text {
@@ -59,4 +63,15 @@ fn retreat_text(shown: Board, index: Size) -> Text {
     else return "The fire never reaches its retreat"
   shortfall = if problem == :lacks_margin { ", which lacks the margin" } else { "" }
   "Its retreat has {least.minutes} min to spare at {least.cell.label()}{shortfall}"
+}
+
+// The whole debriefing, to read on the screen or to print.
+pub fn report(shown: Board) -> Text {
+  unopposed = verdict.damage(shown.drill, outcome.play(shown.drill, []))
+  var paragraphs: List<Text> = [
+    "{shown.drill.name}: {headline(shown)}\n{shown.drill.conditions()}.",
+    "{damage_text(shown)}\nWith no plan it burns {losses(unopposed)}.",
+  ]
+  for index in 0..shown.stretches.size { paragraphs.push(stretch_text(shown, index)) }
+  paragraphs.join("\n\n")
 }

@@ -2,6 +2,7 @@
 import extra/term_ui as ui
 import extra/tui { Key }
 import ./app { App }
+import ./debrief
 import ./grid { Direction }
 
 const movement_keys: [(Key, Char, Direction); 4] = [
@@ -28,7 +29,7 @@ pub fn on_map(edit state: App) {
   }
 
   if ui.is_pressed(:char('c'), help: "crew") { state.assign_next_crew() }
-  if ui.is_pressed(:char('m'), help: "minutes") { state.shows_minutes = not state.shows_minutes }
+  if ui.is_pressed(:char('m')) { state.shows_minutes = not state.shows_minutes }
   if ui.is_pressed(:char('q'), help: "quit") { ui.quit() }
 }
 
@@ -45,4 +46,14 @@ fn while_looking(edit state: App) {
   if ui.is_pressed(:char('e')) { state.do_earlier() }
   if ui.is_pressed(:char('x')) or ui.is_pressed(:delete) { state.remove_stretch() }
   if ui.is_pressed(:char('u'), help: "undo") { state.undo() }
+  if ui.is_pressed(:char('d'), help: "debrief") {
+    state.page = :debriefing(debrief.report(state.board))
+  }
+
+  if ui.is_pressed(:char('?'), help: "help") { state.page = :help }
+}
+
+pub fn on_page(edit state: App) {
+  if ui.is_pressed(:escape, help: "back to the map") { state.page = :map }
+  if ui.is_pressed(:char('q'), help: "quit") { ui.quit() }
 }

@@ -1,13 +1,15 @@
-// firebreak PLAN [--map FILE]
+// firebreak PLAN [--map FILE] [--report]
 //
 // Draws a plan on the terminal, and saves it in PLAN as it changes.
 import cli
 import io
+import printf
 import screen_io { ScreenIo }
 import system
 import terminal
 import extra/term_ui as ui
 import ./app { App }
+import ./debrief
 import ./plan_file { PlanFile }
 import ./view
 
@@ -15,6 +17,7 @@ import ./view
 data Options {
   plan: cli.File,  // where the plan is saved, and opened from if it's already there
   map: cli.File?,  // the instructor's map for a new plan, in place of the practice map
+  report: Bool,    // print the debriefing of a saved plan, and exit
 }
 
 Options is cli.Cli { plan as "PLAN", map as "--map FILE" }
@@ -76,5 +79,11 @@ pub fn main() -> u8 {
 
   path = options.plan.path()
   (file, opened) = plan_file.open(path, map) catch e { return complain(e.message) }
-  draw_and_save(path, State { app: App.new(opened), file })
+  if not options.report {
+    return draw_and_save(path, State { app: App.new(opened), file })
+  }
+
+  if file.is_new() { return complain("there's no saved plan at {path.display()}") }
+  for line in debrief.report(opened).lines() { Console.print(printf.replace_control_chars(line)) }
+  0
 }

@@ -55,6 +55,8 @@ fn read_if_there(path: Path) -> Text? {
   }
 }
 
+pub fn PlanFile.is_new(self) -> Bool { @own_contents.is_empty() }
+
 pub fn PlanFile.holds(self, stretches: [Stretch]) -> Bool {
   @stored is some(stored) and stored == stretches
 }

@@ -133,3 +133,29 @@ test "a map that's missing or wrong is refused" with scenarios {
     expect read_file("plan.json") is none
   })
 }
+
+test "--report prints the debriefing of a saved plan" with scenarios {
+  with_machine(() => {
+    expect run_command("plan.json --report").stderr.contains("there's no saved plan")
+    process = start_showing("plan.json --map map.txt", "NO PLAN YET")
+    process.type_text("hhh  lll")
+    expect quit(process) == 0
+    expect run_command("plan.json --report").stdout.lines() == [
+      "Test: PLAN PASSES",
+      "Wind from N 0 km/h, margin 10 min.",
+      "",
+      "Burnt: 2 ha, 0 houses.",
+      "The fire runs off the map.",
+      "With no plan it burns 5 ha, 0 houses.",
+      "",
+      "A (Quick) is cleared from minute 6 to 8, with 12 min to spare. Its retreat has 12 min to spare at 3,1.",
+    ]
+  })
+}
+
+test "a plan gives the same arrival minutes after it's saved and read back" (seed: u64) {
+  (drill, stretches) = fixtures.random_plan(seed)
+  file = PlanFile { map: "", stored: none, own_contents: [] }
+  read_back = json.decode_saved<Saved>(file.contents_for(stretches))
+  expect Board.new(drill, read_back.stretches).judged == Board.new(drill, stretches).judged
+}

@@ -5,6 +5,7 @@ import ./app { App, Pen }
 import ./debrief
 import ./keys
 import ./map_view
+import ./pages
 import ./sidebar
 import ./verdict
 
@@ -13,6 +14,17 @@ const alarm = Style { color: :red, bold: true }
 
 pub fn show(edit state: App) {
   heading(state)
+  match state.page {
+    :map => map_page(state)
+    :help => pages.help()
+    :debriefing(report) => pages.debriefing(report)
+  }
+
+  if state.page is :map { keys.on_map(edit state) } else { keys.on_page(edit state) }
+  ui.key_help()
+}
+
+fn map_page(state: App) {
   ui.row(height: :fill, gap: 1, () => {
     ui.canvas((edit frame) => map_view.paint(edit frame, state))
     sidebar.show(state)
@@ -24,8 +36,6 @@ pub fn show(edit state: App) {
   })
 
   ui.column(height: :fixed(2), () => status(state))
-  keys.on_map(edit state)
-  ui.key_help()
 }
 
 fn heading(state: App) {

@@ -85,3 +85,9 @@ test "whatever is pressed, the plan is valid and the pen is at its end" (seed: u
     }
   }
 }
+
+test "d and ? open pages that leave the plan alone, until Esc" {
+  expect screen_after("kkkk jj jjdx").contains(each("Debriefing", "With no plan", "A (Grader)"))
+  expect screen_after("?").contains(each("mark its retreat again", "SS safe ground"))
+  expect screen_after("kkkk jj jj{each("d", "?")}x\x1b").contains(">A Grader")
+}
