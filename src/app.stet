@@ -9,6 +9,8 @@ pub type Pen = lifted | stretch | retreat
 
 pub type Page = map | help | debriefing(report: Text)
 
+pub data Replay { minute: Int, is_playing: Bool }
+
 pub data App {
   // The large parts are frozen because the event loop copies the App for every key.
   board: Frozen<Board>,
@@ -23,6 +25,7 @@ pub data App {
   // Why the plan on the screen isn't in its file.
   save_failure: Text? = none,
   page: Page = :map,
+  replay: Replay? = none,
   shows_minutes: Bool = false,
 }
 
@@ -157,3 +160,29 @@ pub fn App.remove_stretch(edit self) {
   @begin_change((edit stretches) => { stretches.remove(index) })
   @select_near(index)
 }
+
+pub fn App.play_or_pause(edit self) {
+  @replay = match @replay {
+    some(now) if now.minute < @last_minute() => Replay { ..now, is_playing: not now.is_playing }
+    else => Replay { minute: 0, is_playing: true }
+  }
+}
+
+pub fn App.step_replay(edit self, minutes: Int, keeps_playing: Bool = false) {
+  last = @last_minute()
+  minute = ((@replay?.minute else 0) + minutes).clamp(0, last)
+  @replay = Replay { minute, is_playing: keeps_playing and minute < last }
+}
+
+// When both the fire and the crews have stopped moving.
+fn App.last_minute(self) -> Int {
+  var last = @board.judged.played.last_arrival()
+  for job in @board.judged.played.jobs {
+    for visit in job.retreat { last = max(last, visit.until) }
+  }
+
+  last
+}
+
+// Outside a replay, the map shows everything that will happen.
+pub fn App.shows(self, minute: Int) -> Bool { minute <= (@replay?.minute else minute) }

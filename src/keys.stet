@@ -5,6 +5,9 @@ import ./app { App }
 import ./debrief
 import ./grid { Direction }
 
+// How long a minute takes in a replay.
+const replay_minute = 150ms
+
 const movement_keys: [(Key, Char, Direction); 4] = [
   (:up, 'k', :north),
   (:right, 'l', :east),
@@ -23,14 +26,23 @@ pub fn on_map(edit state: App) {
     if ui.is_pressed(arrow) or ui.is_pressed(:char(letter)) { state.move(direction) }
   }
 
+  if state.replay is some(now) {
+    while_replaying(edit state, now.is_playing)
+  } else {
+    while_planning(edit state)
+  }
+
+  if ui.is_pressed(:char('m')) { state.shows_minutes = not state.shows_minutes }
+  if ui.is_pressed(:char('q'), help: "quit") { ui.quit() }
+}
+
+fn while_planning(edit state: App) {
   if state.pen == :lifted { while_looking(edit state) } else { while_drawing(edit state) }
   for crew, digit in "123456789".char_list() {
     if ui.is_pressed(:char(digit)) { state.assign(crew) }
   }
 
   if ui.is_pressed(:char('c'), help: "crew") { state.assign_next_crew() }
-  if ui.is_pressed(:char('m')) { state.shows_minutes = not state.shows_minutes }
-  if ui.is_pressed(:char('q'), help: "quit") { ui.quit() }
 }
 
 fn while_drawing(edit state: App) {
@@ -46,6 +58,7 @@ fn while_looking(edit state: App) {
   if ui.is_pressed(:char('e')) { state.do_earlier() }
   if ui.is_pressed(:char('x')) or ui.is_pressed(:delete) { state.remove_stretch() }
   if ui.is_pressed(:char('u'), help: "undo") { state.undo() }
+  if ui.is_pressed(:char('p'), help: "replay") { state.play_or_pause() }
   if ui.is_pressed(:char('d'), help: "debrief") {
     state.page = :debriefing(debrief.report(state.board))
   }
@@ -56,4 +69,12 @@ fn while_looking(edit state: App) {
 pub fn on_page(edit state: App) {
   if ui.is_pressed(:escape, help: "back to the map") { state.page = :map }
   if ui.is_pressed(:char('q'), help: "quit") { ui.quit() }
+}
+
+fn while_replaying(edit state: App, is_playing: Bool) {
+  if is_playing and ui.every("replay", replay_minute) { state.step_replay(1, keeps_playing: true) }
+  if ui.is_pressed(:char('p'), help: "play or pause") { state.play_or_pause() }
+  if ui.is_pressed(:char('['), help: "earlier") { state.step_replay(-1) }
+  if ui.is_pressed(:char(']'), help: "later") { state.step_replay(1) }
+  if ui.is_pressed(:escape, help: "back to the plan") { state.replay = none }
 }

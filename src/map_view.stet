@@ -27,6 +27,10 @@ table terrain_look(terrain: Terrain) -> (Str, u8, u8) {
 pub const fire_shades: [(Int, u8); 3] = [(20, 124), (40, 88), (60, 52)]
 pub const last_fire_shade: u8 = 58
 
+// In a replay, a cell is drawn in flames for this long after the fire arrives.
+const flame_minutes = 8
+const flames = Style { color: :numbered(226), background: :numbered(202), bold: true }
+
 // The sign says the same as the color, for those who can't tell red from green.
 pub table band_look(band: Band) -> (Color, Char) {
   :too_late      => (:numbered(196), '!')
@@ -49,7 +53,12 @@ pub fn paint(edit frame: Frame, state: App) {
   width = cell_width(state)
   (left, right) = visible_span(state.cursor.x, frame.columns / width, drill.width())
   (top, bottom) = visible_span(state.cursor.y, frame.rows, drill.height())
-  marks = plan_marks(state)
+  marks = if state.replay is some(now) {
+    replay_marks(state, now.minute)
+  } else {
+    plan_marks(state)
+  }
+
   for y in top..bottom {
     for x in left..right {
       cell = Cell { x, y }
@@ -83,9 +92,12 @@ fn ground_tile(state: App, cell: Cell) -> Run {
   drill = state.board.drill
   played = state.board.judged.played
   var tile = terrain_tile(drill.terrain(cell) else panic("only cells on the map are painted"))
-  if played.arrivals.get(cell) is some(minute) and verdict.has_fuel(drill, played, cell) {
+  if played.arrivals.get(cell) is some(minute)
+      and state.shows(minute)
+      and verdict.has_fuel(drill, played, cell) {
     shade = fire_shades.first_where(each => minute < each.0).map(each => each.1)
     tile.style.background = :numbered(shade else last_fire_shade)
+    if not state.shows(minute + flame_minutes) { tile = Run { text: "^^", style: flames } }
   }
 
   if cell == drill.staging { tile.text = "@@" }
@@ -97,17 +109,27 @@ fn ground_tile(state: App, cell: Cell) -> Run {
 // then a stretch before a route.
 data Mark { tile: Run, rank: (Int, Bool) }
 
-fn plan_marks(state: App) -> Map<Cell, Mark> {
+fn stretch_marks(state: App) -> Map<Cell, Mark> {
   played = state.board.judged.played
   var marks = Map<Cell, Mark>()
   for index, job in played.jobs {
-    for visit in verdict.work_deadlines(job) {
+    for step, visit in verdict.work_deadlines(job) {
+      if not state.shows(job.work[step].until) { break }
       band = if played.holds[index] { band_of(state, visit) } else { :too_late }
       var mark = mark_for(plan.letter(index), band, is_route: false)
       mark.tile.style.underline = state.selected == index
       place(edit marks, visit.cell, mark)
     }
+  }
 
+  marks
+}
+
+// Every stretch and retreat, and the way in to the selected stretch.
+fn plan_marks(state: App) -> Map<Cell, Mark> {
+  played = state.board.judged.played
+  var marks = stretch_marks(state)
+  for job in played.jobs {
     for step in 1..job.retreat.size {
       visit = job.retreat[step]
       symbol = arrow(job.retreat[step - 1].cell, visit.cell)
@@ -142,4 +164,17 @@ fn place(edit marks: Map<Cell, Mark>, cell: Cell, take mark: Mark) {
 
 fn arrow(from: Cell, to: Cell) -> Str {
   if to.x > from.x { ">" } else if to.x < from.x { "<" } else if to.y > from.y { "v" } else { "^" }
+}
+
+// The cells that the crews have cleared by this minute, and the crews themselves.
+fn replay_marks(state: App, minute: Int) -> Map<Cell, Mark> {
+  drill = state.board.drill
+  var marks = stretch_marks(state)
+  for crew in 0..drill.crews.size {
+    cell = timetable.position(drill, state.board.judged.played.jobs, crew, minute)
+    style = Style { color: white, background: :numbered(129), bold: true }
+    marks[cell] = Mark { tile: Run { text: "#{crew + 1}".last_bytes(2), style }, rank: (0, false) }
+  }
+
+  marks
 }

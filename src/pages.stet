@@ -10,7 +10,7 @@ const key_guide = """
   1-9, c  give the stretch to a crew       e    have its crew do it earlier
   Esc     cancel what's being drawn        x    remove it
   m       show the arrival minutes         u    undo
-  d       read the debriefing              q    quit (the plan saves itself)
+  d       read the debriefing              p    replay it minute by minute
   """
 
 const rules = """

@@ -37,8 +37,8 @@ pub fn previous(stretches: [Stretch], index: Size) -> Size? {
   stretches[..index].find_last_where(other => other.crew == stretches[index].crew)
 }
 
-fn job(drill: Exercise, stretch: Stretch, position: Cell, free_at: Int) -> Job {
-  way_in = travel.route(drill, position, stretch.cells[0]) else panic("the stretch has a flaw")
+fn job(drill: Exercise, stretch: Stretch, from: Cell, free_at: Int) -> Job {
+  way_in = travel.route(drill, from, stretch.cells[0]) else panic("the stretch has a flaw")
   (approach, start) = pass_along(drill, way_in, free_at, pace: none)
   (work, finish) = pass_along(drill, stretch.cells, start, pace: drill.crews[stretch.crew].pace)
   (way_out, _) = pass_along(drill, stretch.retreat, finish, pace: none)
@@ -65,4 +65,12 @@ fn minutes_in(drill: Exercise, cell: Cell, pace: Pace?) -> StepMinutes {
   terrain = drill.terrain(cell) else panic("the stretch has a flaw")
   crossing = terrain.travel_minutes else panic("the stretch has a flaw")
   if pace is some(in_grass) { max(crossing, in_grass * terrain.effort) } else { crossing }
+}
+
+// Where the plan has a crew at this minute. It only takes the retreat from its last stretch.
+pub fn position(drill: Exercise, all_jobs: [Job], crew: Size, minute: Int) -> Cell {
+  own = all_jobs.filter(each => each.crew == crew)
+  current = own.first_where(each => minute < each.finish) else own.last() else return drill.staging
+  visits = current.approach + current.work + current.retreat
+  visits.last_where(visit => visit.from <= minute)?.cell else panic("a timetable has no gaps")
 }

@@ -25,3 +25,11 @@ test "one crew finishes a stretch, and then travels to its next" {
 test "a road in a stretch only has to be crossed" {
   expect hours([drawn(1, at(1, 0), "")]) == [(1, 2)]
 }
+
+test "a crew is followed from its start to the end of its last retreat" {
+  drill = drill_on(paddock)
+  planned = jobs(drill, [drawn(0, at(2, 0), "", "WW"), drawn(0, at(3, 0), "", "WWW")])
+  expect List.filled_by(14, minute => position(drill, planned, 0, minute).x)
+    == [1, 2, 2, 2, 2, 3, 3, 3, 3, 2, 2, 1, 0, 0]
+  expect position(drill, planned, 1, 5) == drill.staging
+}

@@ -32,7 +32,13 @@ fn map_page(state: App) {
 
   ui.row(gap: 1, () => {
     ui.label(cursor_text(state), width: :fill)
-    ui.label(prompt(state.pen), style: Style { reverse: true })
+    activity: Text = if state.replay is some(now) {
+      " Minute {now.minute} "
+    } else {
+      prompt(state.pen)
+    }
+
+    ui.label(activity, style: Style { reverse: true })
   })
 
   ui.column(height: :fixed(2), () => status(state))

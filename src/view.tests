@@ -91,3 +91,21 @@ test "d and ? open pages that leave the plan alone, until Esc" {
   expect screen_after("?").contains(each("mark its retreat again", "SS safe ground"))
   expect screen_after("kkkk jj jj{each("d", "?")}x\x1b").contains(">A Grader")
 }
+
+test "a replay shows the fire and the crews at one minute" {
+  expect screen_after("kkkk jj jjp" + "]".repeat(12) + "[")
+    .contains(each("Minute 11\n", "^^", "#1"))
+  expect screen_after("p[[").contains("Minute 0\n")
+  expect not screen_after("p]]]\x1b").contains("^^")
+}
+
+test "a replay plays by itself, and stops at the end" {
+  var state = App.new(Board.new(fixtures.drill_on("*@"), [])), session = ui.Session.new((80, 24))
+  session.send_keys("p")
+  for _ in 0..20 {
+    _ = render(edit session, edit state)
+    session.advance(1s)
+  }
+
+  expect state.replay == app.Replay { minute: 12, is_playing: false }
+}
