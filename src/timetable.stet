@@ -19,10 +19,42 @@ pub data Job {
   retreat: List<Visit>,
 }
 
+// The visits go through these cells one after another, within these minutes.
+pub spec fn goes_through(visits: [Visit], cells: [Cell], from: Int, until: Int) -> Bool {
+  visits.size == cells.size
+    and from <= until
+    and every i in 0..visits.size {
+      visits[i].cell == cells[i] and from <= visits[i].from < visits[i].until <= until
+    }
+    and every j in 0..visits.size {
+      every i in 0..j { visits[i].until <= visits[j].from }
+    }
+}
+
+// The job has every cell of the stretch and of its retreat, and does its parts in order.
+pub spec fn carries_out(timed: Job, stretch: Stretch) -> Bool {
+  timed.crew == stretch.crew
+    and every visit in timed.approach { visit.until <= timed.start }
+    and goes_through(timed.work, stretch.cells, timed.start, timed.finish)
+    and timed.retreat.size == stretch.retreat.size + 1
+    and timed.retreat[0].cell == stretch.end()
+    and every i in 0..stretch.retreat.size { timed.retreat[i + 1].cell == stretch.retreat[i] }
+    and every visit in timed.retreat { visit.until >= timed.finish }
+}
+
 // Returns a job for each stretch. None of them may have a flaw.
 pub fn jobs(drill: Exercise, stretches: [Stretch]) -> List<Job> {
+  claim result.size == stretches.size
+  claim every i in 0..result.size { carries_out(result[i], stretches[i]) }
+
+  // **No crew works in two places at once.** It finishes each stretch before it starts the next.
+  claim take_turns(result)
+
   var done = List<Job>()
   for index, stretch in stretches {
+    invariant done.size == index and take_turns(done)
+    invariant every i in 0..index { carries_out(done[i], stretches[i]) }
+
     done.push(match previous(stretches, index) {
       some(last) => job(drill, stretch, stretches[last].end(), done[last].finish)
       none => job(drill, stretch, drill.staging, 0)
@@ -32,12 +64,39 @@ pub fn jobs(drill: Exercise, stretches: [Stretch]) -> List<Job> {
   done
 }
 
+pub spec fn take_turns(all_jobs: [Job]) -> Bool {
+  every j in 0..all_jobs.size {
+    every i in 0..j {
+      all_jobs[i].crew != all_jobs[j].crew or all_jobs[i].finish <= all_jobs[j].start
+    }
+  }
+}
+
+// The same rule as a crew would put it: whatever it's clearing at any one minute is the same cell.
+pub proof fn one_place_at_a_time(drill: Exercise, stretches: [Stretch], minute: Int) {
+  claim every a in jobs(drill, stretches) {
+    every b in jobs(drill, stretches) {
+      every here in a.work {
+        every there in b.work {
+          if a.crew == b.crew
+              and here.from <= minute < here.until
+              and there.from <= minute < there.until {
+            here.cell == there.cell
+          }
+        }
+      }
+    }
+  }
+}
+
 // The stretch that the same crew does just before this one.
 pub fn previous(stretches: [Stretch], index: Size) -> Size? {
   stretches[..index].find_last_where(other => other.crew == stretches[index].crew)
 }
 
 fn job(drill: Exercise, stretch: Stretch, from: Cell, free_at: Int) -> Job {
+  claim carries_out(result, stretch) and result.start >= free_at
+
   way_in = travel.route(drill, from, stretch.cells[0]) else panic("the stretch has a flaw")
   (approach, start) = pass_along(drill, way_in, free_at, pace: none)
   (work, finish) = pass_along(drill, stretch.cells, start, pace: drill.crews[stretch.crew].pace)
@@ -50,8 +109,12 @@ fn job(drill: Exercise, stretch: Stretch, from: Cell, free_at: Int) -> Job {
 // Visits the cells in turn, clearing them if there's a `pace`. Also returns the minute when that
 // ends.
 fn pass_along(drill: Exercise, cells: [Cell], start: Int, pace: Pace?) -> (List<Visit>, Int) {
+  claim goes_through(result.0, cells, start, result.1)
+
   var visits = List<Visit>(), now = start
-  for cell in cells {
+  for index, cell in cells {
+    invariant goes_through(visits, cells[..index], start, now)
+
     until = now + minutes_in(drill, cell, pace)
     visits.push(Visit { cell, from: now, until })
     now = until
