@@ -33,9 +33,43 @@ fn step_minutes(
   crossing_minutes(still_air, drill.wind, direction)
 }
 
+// The minutes that the fire takes to cross a cell in still air, or none if the cell doesn't burn.
+spec fn fuel(drill: Exercise, firebreaks: Set<Cell>, cell: Cell) -> Pace? {
+  if firebreaks.has(cell) { none } else { drill.terrain(cell)?.burn_minutes }
+}
+
+// Every cell that burns passes the fire on, without delay, to each neighbor that isn't safe ground.
+pub spec fn is_never_held_up(drill: Exercise, firebreaks: Set<Cell>, arrivals: Arrivals) -> Bool {
+  every cell, minute in arrivals {
+    every way: Direction {
+      if fuel(drill, firebreaks, cell) is some(still_air)
+          and drill.terrain(cell.step(way)) != :safe {
+        flood.passes_on(arrivals, cell, way, minute + crossing_minutes(still_air, drill.wind, way))
+      }
+    }
+  }
+}
+
+// The fire only ever comes from a neighbor that burns, and has had time to burn across.
+pub spec fn never_jumps(drill: Exercise, firebreaks: Set<Cell>, arrivals: Arrivals) -> Bool {
+  every to, minute in arrivals {
+    to == drill.ignition or any cell, before in arrivals {
+      any way: Direction {
+        flood.leads_to(cell, way, to)
+          and fuel(drill, firebreaks, cell) is some(still_air)
+          and before + crossing_minutes(still_air, drill.wind, way) <= minute
+      }
+    }
+  }
+}
+
 // Returns when the fire arrives at each cell. Where it escapes, that includes the cells just off
 // the map.
 pub fn spread(drill: Exercise, firebreaks: Set<Cell>) -> Arrivals uses nothing {
+  claim result.get(drill.ignition) == 0
+  claim is_never_held_up(drill, firebreaks, result)
+  claim never_jumps(drill, firebreaks, result)
+
   flood.earliest(
     drill.ignition,
     goal: none,

@@ -9,13 +9,48 @@ import ./timetable { Job }
 // `jobs` and `holds` have an item for each stretch. `firebreaks` has the cells of those that hold.
 pub data Outcome { jobs: List<Job>, holds: List<Bool>, firebreaks: Set<Cell>, arrivals: Arrivals }
 
+pub spec fn is_clear_at(arrivals: Arrivals, cell: Cell, minute: Int) -> Bool {
+  if arrivals.get(cell) is some(arrival) { minute < arrival }
+}
+
+// The crew gets there ahead of the fire, and is done before the fire touches any of the stretch.
+pub spec fn is_ahead(job: Job, arrivals: Arrivals) -> Bool {
+  every visit in job.approach { is_clear_at(arrivals, visit.cell, visit.until) }
+    and every visit in job.work { is_clear_at(arrivals, visit.cell, job.finish) }
+}
+
+// The crew is ahead of the fire on this job, and on all of its earlier ones.
+pub spec fn is_finished(jobs: [Job], arrivals: Arrivals, index: Int) -> Bool {
+  every i in 0..index + 1 {
+    if jobs[i].crew == jobs[index].crew { is_ahead(jobs[i], arrivals) }
+  }
+}
+
 // Which stretches hold depends on the fire, and the fire depends on which hold. So this supposes
 // that they all do, and drops those that are late until none is. Dropping one can only bring the
 // fire sooner, so none comes back, and there's at most one round for each stretch.
 pub fn play(drill: Exercise, stretches: [Stretch]) -> Outcome uses nothing {
+  claim result.jobs == timetable.jobs(drill, stretches) and result.holds.size == stretches.size
+
+  // **An unfinished stretch never stops the fire, and a finished one always does.**
+  claim every i in 0..stretches.size {
+    result.holds[i] == is_finished(result.jobs, result.arrivals, i)
+  }
+
+  claim every cell: Cell {
+    result.firebreaks.has(cell)
+      == any i in 0..stretches.size { result.holds[i] and stretches[i].cells.has(cell) }
+  }
+
+  claim result.arrivals.get(drill.ignition) == 0
+  claim fire.is_never_held_up(drill, result.firebreaks, result.arrivals)
+  claim fire.never_jumps(drill, result.firebreaks, result.arrivals)
+
   jobs = timetable.jobs(drill, stretches)
   var holds = List.filled(stretches.size, true)
   loop {
+    invariant holds.size == stretches.size
+
     firebreaks = held_cells(stretches, holds)
     arrivals = fire.spread(drill, firebreaks)
     in_time = finished_in_time(jobs, arrivals)
@@ -25,8 +60,18 @@ pub fn play(drill: Exercise, stretches: [Stretch]) -> Outcome uses nothing {
 }
 
 fn held_cells(stretches: [Stretch], holds: [Bool]) -> Set<Cell> {
+  require holds.size == stretches.size
+
+  claim every cell: Cell {
+    result.has(cell) == any i in 0..stretches.size { holds[i] and stretches[i].cells.has(cell) }
+  }
+
   var cells = Set<Cell>()
   for index, stretch in stretches {
+    invariant every cell: Cell {
+      cells.has(cell) == any i in 0..index { holds[i] and stretches[i].cells.has(cell) }
+    }
+
     if holds[index] { cells.extend(stretch.cells) }
   }
 
@@ -35,8 +80,18 @@ fn held_cells(stretches: [Stretch], holds: [Bool]) -> Set<Cell> {
 
 // A crew that the fire beats to one stretch never gets to its later ones.
 fn finished_in_time(jobs: [Job], arrivals: Arrivals) -> List<Bool> {
+  claim result.size == jobs.size
+  claim every i in 0..jobs.size { result[i] == is_finished(jobs, arrivals, i) }
+
   var in_time = List<Bool>(), beaten_crews = Set<Size>()
-  for job in jobs {
+  for index, job in jobs {
+    invariant in_time.size == index
+      and every i in 0..index { in_time[i] == is_finished(jobs, arrivals, i) }
+    invariant every crew: Size {
+      beaten_crews.has(crew)
+        == any i in 0..index { jobs[i].crew == crew and not is_ahead(jobs[i], arrivals) }
+    }
+
     if not beats_fire(job, arrivals) { _ = beaten_crews.add(job.crew) }
     in_time.push(not beaten_crews.has(job.crew))
   }
@@ -45,6 +100,8 @@ fn finished_in_time(jobs: [Job], arrivals: Arrivals) -> List<Bool> {
 }
 
 fn beats_fire(job: Job, arrivals: Arrivals) -> Bool {
+  claim result == is_ahead(job, arrivals)
+
   job.approach.all(visit => not is_reached_by(arrivals, visit.cell, visit.until))
     and job.work.all(visit => not is_reached_by(arrivals, visit.cell, job.finish))
 }
