@@ -8,6 +8,8 @@ pub type Board {
   pub readonly stretches: List<Stretch>,
   pub readonly judged: Verdict,
 }
+  // **The same plan always gives the same minutes,** however it was drawn, undone or reopened.
+  claim @judged == verdict.judge(@drill, @stretches)
 
 // Fails if a stretch has a flaw.
 pub fn Board.new(take drill: Exercise, take stretches: List<Stretch>) -> Board {

@@ -16,7 +16,11 @@ pub data Stretch {
 
 pub fn Stretch.end(self) -> Cell { @cells[@cells.size - 1] }
 
-pub fn Stretch.retreat_end(self) -> Cell { @retreat.last() else @end() }
+pub fn Stretch.retreat_end(self) -> Cell {
+  claim (@cells + @retreat).last() == result
+
+  @retreat.last() else @end()
+}
 
 pub table Flaw | message: Str {
   no_such_crew | "there's no such crew"

@@ -39,8 +39,24 @@ pub fn pinch(arrivals: Arrivals, visits: [Visit]) -> Pinch? {
 
 pub type Problem = unfinished | no_retreat | lacks_margin
 
+spec fn keeps_margin(job: Job, arrivals: Arrivals, margin: Int) -> Bool {
+  every visit in job.retreat {
+    if arrivals.get(visit.cell) is some(arrival) {
+      visit.until + margin <= arrival and visit.until < arrival
+    }
+  }
+}
+
+spec fn is_sound(drill: Exercise, stretches: [Stretch], played: Outcome, index: Int) -> Bool {
+  played.holds[index]
+    and drill.terrain(stretches[index].retreat_end()) == :safe
+    and keeps_margin(played.jobs[index], played.arrivals, drill.margin)
+}
+
 // The first reason, if there is one, that this stretch fails the plan.
 pub fn problem(drill: Exercise, stretches: [Stretch], played: Outcome, index: Size) -> Problem? {
+  claim (result is none) == is_sound(drill, stretches, played, index)
+
   if not played.holds[index] { return :unfinished }
   if drill.terrain(stretches[index].retreat_end()) != :safe { return :no_retreat }
   is_short = played.jobs[index].retreat.any(visit => {
@@ -54,9 +70,33 @@ pub fn problem(drill: Exercise, stretches: [Stretch], played: Outcome, index: Si
 pub data Verdict { played: Outcome, problems: List<Problem?>, passes: Bool }
 
 pub fn judge(drill: Exercise, stretches: [Stretch]) -> Verdict uses nothing {
+  claim result.played == outcome.play(drill, stretches)
+
+  // **A plan fails if a retreat lacks the margin anywhere,** and only for the reasons here.
+  claim result.passes
+    == (stretches.size > 0
+      and every i in 0..stretches.size { is_sound(drill, stretches, result.played, i) })
+
+  // **No plan passes that has a crew in a cell when the fire is there.**
+  claim if result.passes {
+    every job in result.played.jobs {
+      every visit in job.approach + job.work + job.retreat {
+        outcome.is_clear_at(result.played.arrivals, visit.cell, visit.until)
+      }
+    }
+  }
+
   played = outcome.play(drill, stretches)
   var problems = List<Problem?>()
-  for index in 0..stretches.size { problems.push(problem(drill, stretches, played, index)) }
+  for index in 0..stretches.size {
+    invariant problems.size == index
+    invariant every i in 0..index {
+      (problems[i] is none) == is_sound(drill, stretches, played, i)
+    }
+
+    problems.push(problem(drill, stretches, played, index))
+  }
+
   passes = not stretches.is_empty() and problems.all(each => each is none)
   Verdict { played, problems, passes }
 }
