@@ -23,7 +23,42 @@ pub spec fn passes_on(
   direction: Direction,
   by_minute: Int,
 ) -> Bool {
-  any to, minute in arrivals { leads_to(from, direction, to) and minute <= by_minute }
+  every to: Cell {
+    if leads_to(from, direction, to) { arrivals.get(to) is some(minute) and minute <= by_minute }
+  }
+}
+
+// The first `count` directions have been followed from this cell.
+spec fn has_tried(
+  arrivals: Arrivals,
+  cell: Cell,
+  minute: Int,
+  count: Int,
+  step_minutes: fn(Cell, Direction) -> StepMinutes?,
+) -> Bool {
+  every way: Direction {
+    if Int(way) < count and step_minutes(cell, way) is some(delay) {
+      passes_on(arrivals, cell, way, minute + delay)
+    }
+  }
+}
+
+// Each cell but the start is reached by a step from a neighbor, and no sooner than that takes.
+spec fn comes_from(
+  arrivals: Arrivals,
+  start: Cell,
+  step_minutes: fn(Cell, Direction) -> StepMinutes?,
+) -> Bool {
+  arrivals.get(start) == 0 and every to, minute in arrivals {
+    to == start
+      or (minute > 0 and any cell, before in arrivals {
+        any way: Direction {
+          leads_to(cell, way, to)
+            and step_minutes(cell, way) is some(delay)
+            and before + delay <= minute
+        }
+      })
+  }
 }
 
 // `step_minutes` says how long it takes to get from a cell to its neighbor, or none if it can't.
@@ -33,47 +68,18 @@ pub fn earliest(
   goal: Cell?,
   step_minutes: fn(Cell, Direction) -> StepMinutes?,
 ) -> Arrivals {
-  claim result.get(start) == 0
-
-  // No step that can be taken is missed or delayed.
+  claim comes_from(result, start, step_minutes)
   claim if goal is none {
-    every cell, minute in result {
-      every way: Direction {
-        if step_minutes(cell, way) is some(delay) { passes_on(result, cell, way, minute + delay) }
-      }
-    }
-  }
-
-  // Every other cell is reached by a step from a neighbor, and no sooner than that takes.
-  claim every to, minute in result {
-    to == start or any cell, before in result {
-      any way: Direction {
-        leads_to(cell, way, to)
-          and step_minutes(cell, way) is some(delay)
-          and before + delay <= minute
-      }
-    }
+    every cell, minute in result { has_tried(result, cell, minute, 8, step_minutes) }
   }
 
   var arrivals = Map<Cell, Int>(), front = Heap<Reached>()
   arrivals[start] = 0
   front.push(Reached { cell: start, minute: 0 }, is_sooner)
   while front.pop(is_sooner) is some(from) {
-    invariant arrivals.get(start) == 0 and every _, minute in arrivals { minute >= 0 }
+    invariant comes_from(arrivals, start, step_minutes)
     invariant every cell, minute in arrivals {
-      front.items().has(Reached { cell, minute }) or every way: Direction {
-        if step_minutes(cell, way) is some(delay) { passes_on(arrivals, cell, way, minute + delay) }
-      }
-    }
-
-    invariant every to, minute in arrivals {
-      to == start or any cell, before in arrivals {
-        any way: Direction {
-          leads_to(cell, way, to)
-            and step_minutes(cell, way) is some(delay)
-            and before + delay <= minute
-        }
-      }
+      is_queued(front, cell, minute) or has_tried(arrivals, cell, minute, 8, step_minutes)
     }
 
     // A quicker way to this cell has been found since it was queued.
@@ -81,25 +87,12 @@ pub fn earliest(
     if goal == from.cell { break }
 
     for tried, direction in Direction.all {
-      invariant arrivals.get(start) == 0 and every _, minute in arrivals { minute >= 0 }
+      invariant comes_from(arrivals, start, step_minutes) and arrivals.get(from.cell) == from.minute
+      invariant has_tried(arrivals, from.cell, from.minute, tried, step_minutes)
       invariant every cell, minute in arrivals {
-        front.items().has(Reached { cell, minute }) or every way: Direction {
-          if step_minutes(cell, way) is some(delay) {
-            passes_on(arrivals, cell, way, minute + delay)
-              or (from == Reached { cell, minute } and Int(way) >= tried)
-          }
-        }
-      }
-
-      invariant arrivals.get(from.cell) == from.minute
-      invariant every to, minute in arrivals {
-        to == start or any cell, before in arrivals {
-          any way: Direction {
-            leads_to(cell, way, to)
-              and step_minutes(cell, way) is some(delay)
-              and before + delay <= minute
-          }
-        }
+        cell == from.cell
+          or is_queued(front, cell, minute)
+          or has_tried(arrivals, cell, minute, 8, step_minutes)
       }
 
       minutes = step_minutes(from.cell, direction) else continue
@@ -111,4 +104,8 @@ pub fn earliest(
   }
 
   arrivals
+}
+
+spec fn is_queued(front: Heap<Reached>, cell: Cell, minute: Int) -> Bool {
+  any item in front.items() { item.cell == cell and item.minute == minute }
 }
