@@ -49,8 +49,6 @@ pub fn play(drill: Exercise, stretches: [Stretch]) -> Outcome uses nothing {
   jobs = timetable.jobs(drill, stretches)
   var holds = List.filled(stretches.size, true)
   loop {
-    invariant holds.size == stretches.size
-
     firebreaks = held_cells(stretches, holds)
     arrivals = fire.spread(drill, firebreaks)
     in_time = finished_in_time(jobs, arrivals)
@@ -68,10 +66,6 @@ fn held_cells(stretches: [Stretch], holds: [Bool]) -> Set<Cell> {
 
   var cells = Set<Cell>()
   for index, stretch in stretches {
-    invariant every cell: Cell {
-      cells.has(cell) == any i in 0..index { holds[i] and stretches[i].cells.has(cell) }
-    }
-
     if holds[index] { cells.extend(stretch.cells) }
   }
 

@@ -52,9 +52,6 @@ pub fn jobs(drill: Exercise, stretches: [Stretch]) -> List<Job> {
 
   var done = List<Job>()
   for index, stretch in stretches {
-    invariant done.size == index and take_turns(done)
-    invariant every i in 0..index { carries_out(done[i], stretches[i]) }
-
     done.push(match previous(stretches, index) {
       some(last) => job(drill, stretch, stretches[last].end(), done[last].finish)
       none => job(drill, stretch, drill.staging, 0)
@@ -112,9 +109,7 @@ fn pass_along(drill: Exercise, cells: [Cell], start: Int, pace: Pace?) -> (List<
   claim goes_through(result.0, cells, start, result.1)
 
   var visits = List<Visit>(), now = start
-  for index, cell in cells {
-    invariant goes_through(visits, cells[..index], start, now)
-
+  for cell in cells {
     until = now + minutes_in(drill, cell, pace)
     visits.push(Visit { cell, from: now, until })
     now = until

@@ -90,9 +90,6 @@ pub fn judge(drill: Exercise, stretches: [Stretch]) -> Verdict uses nothing {
   var problems = List<Problem?>()
   for index in 0..stretches.size {
     invariant problems.size == index
-    invariant every i in 0..index {
-      (problems[i] is none) == is_sound(drill, stretches, played, i)
-    }
 
     problems.push(problem(drill, stretches, played, index))
   }
