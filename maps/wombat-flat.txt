@@ -9,15 +9,15 @@ map:
 TTTTT%%%....%%TTTTTT%=....
 TTT%%%.......%%TTT%%.=.SS.
 ~~~%..........%%%%...=.SS.
-..~~~~~..."""........=....
-......~~~~"""""......=....
-...""""..~~~""""".........
-..""""""....."""""....H...
-.""*"""""...."""""".......
-..""""""""...."""""..H....
-...""""""......""".....H..
-.....""...%%..............
-.........%%%%........=....
+=.~~~~~..."""........=....
+=.....~~~~"""""......=....
+=..""""..~~~""""".........
+=.""""""....."""""....H...
+=""*"""""...."""""".......
+=.""""""""...."""""..H....
+=..""""""......""".....H..
+=....""...%%..............
+=........%%%%........=....
 =======...%%%........=....
 ......=====..........=....
 ..........====.......=.%%.

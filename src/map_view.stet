@@ -18,14 +18,14 @@ table terrain_look(terrain: Terrain) -> (Str, u8, u8) {
   :scrub      => ("%%", 72, 22)
   :forest     => ("TT", 41, 22)
   :house      => ("/\\", 231, 22)
-  :road       => ("==", 246, 239)
+  :road       => ("==", 252, 243)
   :water      => ("~~", 117, 25)
   :safe       => ("SS", 231, 61)
 }
 
 // The background of ground that burns before each minute, and after them all.
 pub const fire_shades: [(Int, u8); 3] = [(20, 124), (40, 88), (60, 52)]
-pub const last_fire_shade: u8 = 58
+pub const last_fire_shade: u8 = 236
 
 // In a replay, a cell is drawn in flames for this long after the fire arrives.
 const flame_minutes = 8

@@ -109,3 +109,10 @@ test "a replay plays by itself, and stops at the end" {
 
   expect state.replay == app.Replay { minute: 12, is_playing: false }
 }
+
+test "two crews together can contain the practice fire" {
+  tractor = "k 2{"k".repeat(6)} {"j".repeat(7)}"
+  grader = "{"k".repeat(8)} 1kkkk{"h".repeat(8)} k{"l".repeat(14)}"
+  expect screen_after(tractor + grader).contains(each("PLAN PASSES", "0 houses", "is contained"))
+  expect screen_after(tractor + grader + "2").contains(each("PLAN FAILS", "3 houses"))
+}
