@@ -16,3 +16,17 @@
 6. A saved plan is never lost or half written, and the debriefing shows the plan that was drawn.
 
 ## Other rules
+- The fire spreads to all eight neighbors, so it slips between two stretches, roads or creeks that touch only at a corner. Crews move only north, south, east and west, so one stretch has no such gap.
+- The fire arrives at a road, water or a finished stretch beside it, and stops. A crew there still needs its margin. Only safe ground is never reached.
+- A cell stays unsafe once the fire has arrived. Burnt ground isn't a refuge.
+- Each km/h of wind adds 10% to the fire's speed downwind and 5% at 45° to that. It adds 5% to its time upwind and 3% at 45° to that. A diagonal is 141 m, and each step is rounded up to a whole minute.
+- The fire and all the crews start at minute 0. Crews all travel at the same speed, and can't cross water.
+- A crew that doesn't finish one stretch finishes none of its later ones. All of such a stretch is red.
+- A stretch's minutes to spare are counted from when all of it is finished. Yellow on a stretch or a way in is only a warning, since the margin is for retreats. A retreat includes the cell where the work ends.
+- A stretch that ends on safe ground needs no more retreat. An empty plan doesn't pass.
+- Stretches may overlap. A cell takes its full time whenever it's cleared, and is no quicker to cross afterward. A house in a finished stretch is saved.
+- A new stretch goes to the crew that has the fewest.
+- A replay shows crews where the plan would have them, even after the fire has beaten them.
+- A plan's file holds its own copy of the map, and a different `--map` is refused. A new plan has no file until it changes. What's half drawn is saved too, but what could be undone isn't.
+- If a plan can't be saved, or someone else has changed its file, the screen says so and the save is tried again. If it still fails at the end, the plan is printed and the exit code is 1.
+- A map's wind is 0 to 400 km/h, its margin 0 to 1440 minutes, and a crew's pace 1 to 1440 minutes a cell. Lines that start with `#` before `map:` are comments.
