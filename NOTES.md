@@ -21,6 +21,8 @@
 - A cell stays unsafe once the fire has arrived. Burnt ground isn't a refuge.
 - Each km/h of wind adds 10% to the fire's speed downwind and 5% at 45° to that. It adds 5% to its time upwind and 3% at 45° to that. A diagonal is 141 m, and each step is rounded up to a whole minute.
 - The fire and all the crews start at minute 0. Crews all travel at the same speed, and can't cross water.
+- Of two ways in that are equally quick, a crew takes the one whose last step comes from the north, or else the east, south or west, and so on backward.
+- Clearing a cell takes the crew's pace times the cell's work, but is never quicker than crossing it. A crew crosses a stretch's first cell on its way in, before it starts to clear it.
 - A crew that doesn't finish one stretch finishes none of its later ones. All of such a stretch is red.
 - A stretch's minutes to spare are counted from when all of it is finished. Yellow on a stretch or a way in is only a warning, since the margin is for retreats. A retreat includes the cell where the work ends.
 - A stretch that ends on safe ground needs no more retreat. An empty plan doesn't pass.

@@ -1,4 +1,5 @@
 import ./fixtures { at, drawn, drill_on, random_plan }
+import ./model
 
 test "a stretch that's finished in time stops the fire" {
   played = play(drill_on("*....@"), [drawn(0, at(2, 0), "")])
@@ -39,62 +40,10 @@ test "a crew can't clear a stretch by driving through the fire to it" {
   expect play(drill_on(".....*@"), [drawn(0, at(0, 0), "")]).holds == [false]
 }
 
-fn model_crossing(drill: Exercise, still_air: Int, dx: Int, dy: Int) -> Int {
-  from = drill.wind.from
-  lengths = F64((dx * dx + dy * dy) * (from.dx * from.dx + from.dy * from.dy)).sqrt()
-  downwind = F64(0 - dx * from.dx - dy * from.dy) / lengths
-  faster = if downwind > 0.9 { 10 } else if downwind > 0.1 { 5 } else { 0 }
-  slower = if downwind < -0.9 { 5 } else if downwind < -0.1 { 3 } else { 0 }
-  distance = still_air * (if dx * dy == 0 { 100 } else { 141 }) * (100 + slower * drill.wind.speed)
-  var minutes = 1
-  while minutes * 100 * (100 + faster * drill.wind.speed) < distance { minutes += 1 }
-  minutes
-}
-
-// Lives through the night a minute at a time, and never looks ahead. The fire moves first.
-fn model(drill: Exercise, jobs: [Job]) -> (List<Bool>, Arrivals) {
-  var arrivals = Map<Cell, Int>(), cleared = Set<Cell>(), withdrawn = Set<Size>()
-  var finished = List.filled(jobs.size, false), sparks: List<(Cell, Int)> = [(drill.ignition, 0)]
-  var now = 0
-  while not sparks.is_empty() or jobs.any(job => job.finish >= now) {
-    for (cell, _) in sparks.filter(spark => spark.1 == now) {
-      terrain = drill.terrain(cell)
-      if arrivals.has(cell) or terrain == :safe { continue }
-      arrivals[cell] = now
-      still_air = terrain?.burn_minutes else continue
-      if cleared.has(cell) { continue }
-      for dx in -1..=1 {
-        for dy in -1..=1 {
-          if dx == 0 and dy == 0 { continue }
-          sparks.push(
-            (at(cell.x + dx, cell.y + dy), now + model_crossing(drill, still_air, dx, dy))
-          )
-        }
-      }
-    }
-
-    for index, job in jobs {
-      is_cut_off = job.approach.any(visit => visit.until == now and arrivals.has(visit.cell))
-      is_overrun =
-        job.start <= now <= job.finish and job.work.any(visit => arrivals.has(visit.cell))
-      if is_cut_off or is_overrun { _ = withdrawn.add(job.crew) }
-      if now == job.finish and not withdrawn.has(job.crew) {
-        finished[index] = true
-        cleared.extend(job.work.map(visit => visit.cell))
-      }
-    }
-
-    sparks.retain(spark => spark.1 > now)
-    now += 1
-  }
-
-  (finished, arrivals)
-}
-
 test "the outcome matches a minute-by-minute model" (seed: u64) {
   (drill, stretches) = random_plan(seed)
   played = play(drill, stretches)
-  expect (played.holds, played.arrivals) == model(drill, played.jobs)
+  expect (played.holds, played.arrivals) == model.night(drill, model.jobs(drill, stretches))
 }
 
 test "rubbing out the unfinished stretches changes no arrival minute" (seed: u64) {

@@ -1,4 +1,5 @@
-import ./fixtures { at, drawn, drill_on }
+import ./fixtures { at, drawn, drill_on, random_plan }
+import ./model
 
 const paddock = "@=..%T S....*"
 
@@ -32,4 +33,13 @@ test "a crew is followed from its start to the end of its last retreat" {
   expect List.filled_by(14, minute => position(drill, planned, 0, minute).x)
     == [1, 2, 2, 2, 2, 3, 3, 3, 3, 2, 2, 1, 0, 0]
   expect position(drill, planned, 1, 5) == drill.staging
+}
+
+test "every minute of a timetable matches a plain model's" (seed: u64, pace: Pace) {
+  (drawn_on, stretches) = random_plan(seed)
+  var drill = drawn_on
+
+  // A crew with a pace of 1 would clear grass quicker than it can cross it.
+  drill.crews[0].pace = each(1, pace)
+  expect jobs(drill, stretches) == model.jobs(drill, stretches)
 }

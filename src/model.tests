@@ -1,0 +1,140 @@
+// A slow, plain version of the rules, for other tests to compare with. It has its own copy of every
+// figure and calls none of the program's code, so that one slip can't change both.
+import ./exercise { Exercise, Terrain }
+import ./fixtures { at }
+import ./flood { Arrivals }
+import ./grid { Cell }
+import ./plan { Stretch }
+import ./timetable { Job, Visit }
+
+pub fn ground(drill: Exercise, cell: Cell) -> Terrain? {
+  is_on_map = 0 <= cell.y < drill.rows.size and 0 <= cell.x < drill.rows[0].size
+  if is_on_map { drill.rows[cell.y][cell.x] } else { none }
+}
+
+pub table burn_minutes(terrain: Terrain?) -> Int? {
+  some(:long_grass)            => 8
+  some(:grass) or some(:house) => 12
+  some(:scrub)                 => 18
+  some(:forest)                => 30
+  else                         => none
+}
+
+// The minutes to cross a cell, and the work of clearing it.
+table going(terrain: Terrain?) -> (Int, Int)? {
+  some(:road) or some(:safe)        => (1, 0)
+  some(:grass) or some(:long_grass) => (2, 1)
+  some(:house)                      => (2, 3)
+  some(:scrub)                      => (3, 2)
+  some(:forest)                     => (4, 4)
+  else                              => none
+}
+
+// North, east, south and west.
+fn neighbors(cell: Cell) -> List<Cell> {
+  [at(cell.x, cell.y - 1), at(cell.x + 1, cell.y), at(cell.x, cell.y + 1), at(cell.x - 1, cell.y)]
+}
+
+// Sweeps the whole map until no cell has a quicker way.
+pub fn way_in(drill: Exercise, from: Cell, to: Cell) -> List<Cell>? {
+  var best = Map.of_pairs([(from, 0)])
+  loop {
+    before = copy best
+    for cell, minute in before {
+      for next in neighbors(cell) {
+        (minutes, _) = going(ground(drill, next)) else continue
+        best[next] = min(minute + minutes, best.get(next) else Int.max_value())
+      }
+    }
+
+    if best == before { break }
+  }
+
+  if not best.has(to) { return none }
+  var way = List<Cell>(), cell = to
+  while cell != from {
+    way.insert(0, cell)
+    cell = try neighbors(cell).filter(each => best.has(each)).min_by(each => best[each])
+  }
+
+  way
+}
+
+// A pace of 0 is for a crew that's only traveling.
+fn visit_each(drill: Exercise, cells: [Cell], pace: Int, edit now: Int) -> List<Visit> {
+  cells.map(cell => {
+    (travel, work) = going(ground(drill, cell)) else panic("a crew can't go there")
+    from = now
+    now += max(travel, pace * work)
+    Visit { cell, from, until: now }
+  })
+}
+
+// Follows each crew with its own watch.
+pub fn jobs(drill: Exercise, stretches: [Stretch]) -> List<Job> {
+  var crews = List.filled(drill.crews.size, (drill.staging, 0))
+  stretches.map(stretch => {
+    var stands = crews[stretch.crew].0, now = crews[stretch.crew].1
+    way = way_in(drill, stands, stretch.cells[0]) else panic("a crew can't get there")
+    approach = visit_each(drill, way, 0, edit now)
+    start = now
+    work = visit_each(drill, stretch.cells, drill.crews[stretch.crew].pace, edit now)
+    finish = now
+    stands = stretch.cells[stretch.cells.size - 1]
+    crews[stretch.crew] = (stands, finish)
+    var retreat: List<Visit> = [Visit { cell: stands, from: finish, until: finish }]
+    retreat += visit_each(drill, stretch.retreat, 0, edit now)
+    Job { crew: stretch.crew, approach, start, work, finish, retreat }
+  })
+}
+
+fn crossing(drill: Exercise, still_air: Int, dx: Int, dy: Int) -> Int {
+  from = drill.wind.from
+  lengths = F64((dx * dx + dy * dy) * (from.dx * from.dx + from.dy * from.dy)).sqrt()
+  downwind = F64(0 - dx * from.dx - dy * from.dy) / lengths
+  faster = if downwind > 0.9 { 10 } else if downwind > 0.1 { 5 } else { 0 }
+  slower = if downwind < -0.9 { 5 } else if downwind < -0.1 { 3 } else { 0 }
+  distance = still_air * (if dx * dy == 0 { 100 } else { 141 }) * (100 + slower * drill.wind.speed)
+  var minutes = 1
+  while minutes * 100 * (100 + faster * drill.wind.speed) < distance { minutes += 1 }
+  minutes
+}
+
+// Lives through the night a minute at a time, and never looks ahead. The fire moves first.
+pub fn night(drill: Exercise, all_jobs: [Job]) -> (List<Bool>, Arrivals) {
+  var arrivals = Map<Cell, Int>(), cleared = Set<Cell>(), withdrawn = Set<Size>()
+  var finished = List.filled(all_jobs.size, false)
+  var sparks: List<(Cell, Int)> = [(drill.ignition, 0)]
+  var now = 0
+  while not sparks.is_empty() or all_jobs.any(job => job.finish >= now) {
+    for (cell, _) in sparks.filter(spark => spark.1 == now) {
+      terrain = ground(drill, cell)
+      if arrivals.has(cell) or terrain == :safe { continue }
+      arrivals[cell] = now
+      still_air = burn_minutes(terrain) else continue
+      if cleared.has(cell) { continue }
+      for dx in -1..=1 {
+        for dy in -1..=1 {
+          if dx == 0 and dy == 0 { continue }
+          sparks.push((at(cell.x + dx, cell.y + dy), now + crossing(drill, still_air, dx, dy)))
+        }
+      }
+    }
+
+    for index, job in all_jobs {
+      is_cut_off = job.approach.any(visit => visit.until == now and arrivals.has(visit.cell))
+      is_overrun =
+        job.start <= now <= job.finish and job.work.any(visit => arrivals.has(visit.cell))
+      if is_cut_off or is_overrun { _ = withdrawn.add(job.crew) }
+      if now == job.finish and not withdrawn.has(job.crew) {
+        finished[index] = true
+        cleared.extend(job.work.map(visit => visit.cell))
+      }
+    }
+
+    sparks.retain(spark => spark.1 > now)
+    now += 1
+  }
+
+  (finished, arrivals)
+}
