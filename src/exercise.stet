@@ -35,13 +35,15 @@ pub data Exercise {
   ignition: Cell,
   // Where every crew starts, at minute 0.
   staging: Cell,
-}
+} where terrain_at(rows, ignition)?.burn_minutes is not none and terrain_at(rows, staging) == :safe
 
 pub fn Exercise.width(self) -> Size { @rows[0].size }
 pub fn Exercise.height(self) -> Size { @rows.size }
 
 // Returns none for a cell that's off the map.
-pub fn Exercise.terrain(self, cell: Cell) -> Terrain? { (try @rows.get(cell.y)).get(cell.x) }
+pub fn Exercise.terrain(self, cell: Cell) -> Terrain? { terrain_at(@rows, cell) }
+
+fn terrain_at(rows: [List<Terrain>], cell: Cell) -> Terrain? { (try rows.get(cell.y)).get(cell.x) }
 
 pub fn Exercise.conditions(self) -> Text {
   "Wind from {@wind.from.label} {@wind.speed} km/h, margin {@margin} min"

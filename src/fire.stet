@@ -63,12 +63,18 @@ pub spec fn never_jumps(drill: Exercise, firebreaks: Set<Cell>, arrivals: Arriva
   }
 }
 
+// A crew that has retreated can stay where it is for good.
+pub spec fn spares_safe_ground(drill: Exercise, arrivals: Arrivals) -> Bool {
+  every cell, _ in arrivals { drill.terrain(cell) != :safe }
+}
+
 // Returns when the fire arrives at each cell. Where it escapes, that includes the cells just off
 // the map.
 pub fn spread(drill: Exercise, firebreaks: Set<Cell>) -> Arrivals uses nothing {
   claim result.get(drill.ignition) == 0
   claim is_never_held_up(drill, firebreaks, result)
   claim never_jumps(drill, firebreaks, result)
+  claim spares_safe_ground(drill, result)
 
   flood.earliest(
     drill.ignition,

@@ -46,6 +46,9 @@ pub fn play(drill: Exercise, stretches: [Stretch]) -> Outcome uses nothing {
   claim fire.is_never_held_up(drill, result.firebreaks, result.arrivals)
   claim fire.never_jumps(drill, result.firebreaks, result.arrivals)
 
+  // **The fire never reaches safe ground.**
+  claim fire.spares_safe_ground(drill, result.arrivals)
+
   jobs = timetable.jobs(drill, stretches)
   var holds = List.filled(stretches.size, true)
   loop {
