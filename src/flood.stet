@@ -29,7 +29,7 @@ pub spec fn passes_on(
 }
 
 // The first `count` directions have been followed from this cell.
-spec fn has_tried(
+pub spec fn has_tried(
   arrivals: Arrivals,
   cell: Cell,
   minute: Int,
@@ -44,7 +44,7 @@ spec fn has_tried(
 }
 
 // Each cell but the start is reached by a step from a neighbor, and no sooner than that takes.
-spec fn comes_from(
+pub spec fn comes_from(
   arrivals: Arrivals,
   start: Cell,
   step_minutes: fn(Cell, Direction) -> StepMinutes?,
@@ -61,6 +61,11 @@ spec fn comes_from(
   }
 }
 
+// The search had got to its goal by this minute.
+pub spec fn is_beyond(arrivals: Arrivals, goal: Cell?, minute: Int) -> Bool {
+  goal is some(cell) and arrivals.get(cell) is some(reached) and reached <= minute
+}
+
 // `step_minutes` says how long it takes to get from a cell to its neighbor, or none if it can't.
 // With a `goal`, the search stops there, and the minutes for cells beyond it may be too late.
 pub fn earliest(
@@ -69,14 +74,15 @@ pub fn earliest(
   step_minutes: fn(Cell, Direction) -> StepMinutes?,
 ) -> Arrivals {
   claim comes_from(result, start, step_minutes)
-  claim if goal is none {
-    every cell, minute in result { has_tried(result, cell, minute, 8, step_minutes) }
+  claim every cell, minute in result {
+    is_beyond(result, goal, minute) or has_tried(result, cell, minute, 8, step_minutes)
   }
 
   var arrivals = Map<Cell, Int>(), front = Heap<Reached>()
   arrivals[start] = 0
   front.push(Reached { cell: start, minute: 0 }, is_sooner)
   while front.pop(is_sooner) is some(from) {
+    invariant is_heap(front.items(), is_sooner)
     invariant comes_from(arrivals, start, step_minutes)
     invariant every cell, minute in arrivals {
       is_queued(front, cell, minute) or has_tried(arrivals, cell, minute, 8, step_minutes)
@@ -87,6 +93,7 @@ pub fn earliest(
     if goal == from.cell { break }
 
     for tried, direction in Direction.all {
+      invariant is_heap(front.items(), is_sooner)
       invariant comes_from(arrivals, start, step_minutes) and arrivals.get(from.cell) == from.minute
       invariant has_tried(arrivals, from.cell, from.minute, tried, step_minutes)
       invariant every cell, minute in arrivals {

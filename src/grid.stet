@@ -36,4 +36,10 @@ pub fn Direction.angle_to(self, other: Direction) -> Eighths {
 // through.
 pub const sides: [Direction; 4] = [:north, :east, :south, :west]
 
-pub fn Cell.is_beside(self, other: Cell) -> Bool { sides.any(side => @step(side) == other) }
+pub spec fn share_a_side(a: Cell, b: Cell) -> Bool { (a.x - b.x).abs() + (a.y - b.y).abs() == 1 }
+
+pub fn Cell.is_beside(self, other: Cell) -> Bool {
+  claim result == share_a_side(self, other)
+
+  sides.any(side => @step(side) == other)
+}

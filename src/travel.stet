@@ -1,20 +1,67 @@
 // How crews get about.
 import ./exercise { Exercise, Pace }
-import ./flood
+import ./flood { Arrivals }
 import ./grid { Cell, sides }
 
 // The minutes that a crew spends crossing a cell, or none if it can't go there.
 pub fn minutes(drill: Exercise, cell: Cell) -> Pace? { (try drill.terrain(cell)).travel_minutes }
 
+// The cell is on the map, and isn't water.
+pub spec fn is_open(drill: Exercise, cell: Cell) -> Bool {
+  drill.terrain(cell) is some(terrain) and terrain != :water
+}
+
+// A crew at `from` can step through these cells in turn.
+pub spec fn is_unbroken(drill: Exercise, from: Cell, cells: [Cell]) -> Bool {
+  every i in 0..cells.size {
+    is_open(drill, cells[i])
+      and grid.share_a_side(cells[i], if i == 0 { from } else { cells[i - 1] })
+  }
+}
+
+pub spec fn is_way(drill: Exercise, from: Cell, cells: [Cell], to: Cell) -> Bool {
+  is_unbroken(drill, from, cells) and (cells.last() else from) == to
+}
+
+pub spec fn total_minutes(drill: Exercise, cells: [Cell]) -> Int {
+  cells.sum(cell => drill.terrain(cell)?.travel_minutes else 0)
+}
+
+pub spec fn is_quickest(drill: Exercise, from: Cell, cells: [Cell], to: Cell) -> Bool {
+  is_way(drill, from, cells, to) and every other: List<Cell> {
+    if is_way(drill, from, other, to) { total_minutes(drill, cells) <= total_minutes(drill, other) }
+  }
+}
+
+pub spec fn can_reach(drill: Exercise, from: Cell, to: Cell) -> Bool {
+  any way: List<Cell> { is_way(drill, from, way, to) }
+}
+
 // Returns the cells of the quickest way, without `from` and with `to`, or none if water cuts it
 // off.
 pub fn route(drill: Exercise, from: Cell, to: Cell) -> List<Cell>? {
+  claim if result is some(way) { is_quickest(drill, from, way, to) }
+  claim (result is not none) == can_reach(drill, from, to)
+
   arrivals = flood.earliest(from, goal: to, (cell, direction) => {
     if direction.is_diagonal() { none } else { try minutes(drill, cell.step(direction)) }
   })
 
+  prove has_searched(drill, arrivals, to)
+  prove every other: List<Cell> {
+    if is_way(drill, from, other, to) {
+      arrivals.get(to) is some(least) and least <= total_minutes(drill, other)
+    }
+  } by {
+    no_way_is_quicker(drill, arrivals, from, other, to)
+  }
+
   var cells = List<Cell>(), cell = to, minute = try arrivals.get(to)
   while cell != from {
+    invariant arrivals.get(cell) == minute
+    invariant arrivals.get(to) == minute + total_minutes(drill, cells.reversed())
+    invariant is_way(drill, cell, cells.reversed(), to)
+
     cells.push(cell)
     minute -= minutes(drill, cell) else panic("a cell that was reached can be crossed")
     back = sides.first_where(side => arrivals.get(cell.step(side)) == minute)
@@ -22,4 +69,27 @@ pub fn route(drill: Exercise, from: Cell, to: Cell) -> List<Cell>? {
   }
 
   cells.reversed()
+}
+
+// Every step has been tried from each cell that's reached sooner than `to`.
+spec fn has_searched(drill: Exercise, arrivals: Arrivals, to: Cell) -> Bool {
+  every cell, minute in arrivals {
+    flood.is_beyond(arrivals, to, minute) or every next: Cell {
+      if grid.share_a_side(next, cell) and drill.terrain(next)?.travel_minutes is some(delay) {
+        arrivals.get(next) is some(reached) and reached <= minute + delay
+      }
+    }
+  }
+}
+
+// The search gets to the end of any way at least as soon, unless it has stopped at `to` by then.
+proof fn no_way_is_quicker(drill: Exercise, arrivals: Arrivals, from: Cell, way: [Cell], to: Cell) {
+  require has_searched(drill, arrivals, to), arrivals.get(from) == 0, is_unbroken(drill, from, way)
+
+  claim flood.is_beyond(arrivals, to, total_minutes(drill, way))
+    or flood.is_beyond(arrivals, way.last() else from, total_minutes(drill, way))
+
+  if way.size > 0 {
+    no_way_is_quicker(drill, arrivals, from, way[..way.size - 1], to)
+  }
 }
