@@ -8,11 +8,19 @@ pub type Board {
   pub readonly stretches: List<Stretch>,
   pub readonly judged: Verdict,
 }
+  // **No plan has a gap, or a step into water,** whether it was drawn or read from a file.
+  claim every stretch in @stretches { plan.is_workable(@drill, stretch) }
+
   // **The same plan always gives the same minutes,** however it was drawn, undone or reopened.
   claim @judged == verdict.judge(@drill, @stretches)
 
 // Fails if a stretch has a flaw.
 pub fn Board.new(take drill: Exercise, take stretches: List<Stretch>) -> Board {
+  claim succeeds == every stretch in old stretches { plan.is_workable(old drill, stretch) }
+  claim if succeeds {
+    result.drill == old drill and result.stretches == old stretches
+  }
+
   for stretch in stretches {
     if stretch.flaw(drill) is some(flaw) { fail flaw }
   }

@@ -29,8 +29,20 @@ pub table Flaw | message: Str {
   no_way_in    | "water cuts that ground off from the crews"
 }
 
+// A real crew can get to the stretch, and along it and its retreat, with no gap and no step into
+// water or off the map.
+pub spec fn is_workable(drill: Exercise, stretch: Stretch) -> Bool {
+  stretch.crew < drill.crews.size
+    and travel.is_open(drill, stretch.cells[0])
+    and travel.can_reach(drill, drill.staging, stretch.cells[0])
+    and travel.is_unbroken(drill, stretch.cells[0], stretch.cells[1..])
+    and travel.is_unbroken(drill, stretch.end(), stretch.retreat)
+}
+
 // Says why a stretch can't be part of any plan for this exercise, whatever the fire does.
 pub fn Stretch.flaw(self, drill: Exercise) -> Flaw? {
+  claim (result is none) == is_workable(drill, self)
+
   path = @cells + @retreat
   if @crew >= drill.crews.size { return :no_such_crew }
   if path.any(cell => travel.minutes(drill, cell) is none) { return :impassable }
