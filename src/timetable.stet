@@ -42,10 +42,70 @@ pub spec fn carries_out(timed: Job, stretch: Stretch) -> Bool {
     and every visit in timed.retreat { visit.until >= timed.finish }
 }
 
+// The visit is as long as it takes to cross its cell, or to clear it at this pace if that's longer.
+pub spec fn takes_its_time(drill: Exercise, visit: Visit, pace: Int) -> Bool {
+  drill.terrain(visit.cell) is some(terrain)
+    and terrain.travel_minutes is some(crossing)
+    and visit.until - visit.from == max(crossing, pace * terrain.effort)
+}
+
+// The visits fill these minutes exactly. A pace of 0 is for a crew that's only traveling.
+pub spec fn fills(drill: Exercise, visits: [Visit], from: Int, until: Int, pace: Int) -> Bool {
+  until == (visits.last()?.until else from) and every i in 0..visits.size {
+    takes_its_time(drill, visits[i], pace)
+      and visits[i].from == if i == 0 { from } else { visits[i - 1].until }
+  }
+}
+
+// The crew clears the stretch at its own pace, and then retreats at once, at traveling speed.
+pub spec fn keeps_pace(drill: Exercise, timed: Job) -> Bool {
+  drill.crews.get(timed.crew) is some(crew)
+    and fills(drill, timed.work, timed.start, timed.finish, crew.pace)
+    and timed.retreat.size > 0
+    and timed.retreat[0].from == timed.finish
+    and timed.retreat[0].until == timed.finish
+    and fills(
+      drill,
+      timed.retreat[1..],
+      timed.finish,
+      timed.retreat[timed.retreat.size - 1].until,
+      0,
+    )
+}
+
+// The crew leaves this cell at this minute, and takes the quickest way to the stretch.
+pub spec fn sets_out(
+  drill: Exercise,
+  timed: Job,
+  stretch: Stretch,
+  from: Cell,
+  minute: Int,
+) -> Bool {
+  travel.is_quickest(drill, from, timed.approach.map(visit => visit.cell), stretch.cells[0])
+    and fills(drill, timed.approach, minute, timed.start, 0)
+}
+
+// The crew sets out from where it finished its last stretch, and when. For its first, that's the
+// staging ground at minute 0.
+pub spec fn follows_on(drill: Exercise, stretches: [Stretch], all_jobs: [Job], index: Int) -> Bool {
+  match stretches[..index].find_last_where(other => other.crew == stretches[index].crew) {
+    some(last) => sets_out(
+      drill,
+      all_jobs[index],
+      stretches[index],
+      stretches[last].end(),
+      all_jobs[last].finish,
+    )
+    none => sets_out(drill, all_jobs[index], stretches[index], drill.staging, 0)
+  }
+}
+
 // Returns a job for each stretch. None of them may have a flaw.
 pub fn jobs(drill: Exercise, stretches: [Stretch]) -> List<Job> {
   claim result.size == stretches.size
   claim every i in 0..result.size { carries_out(result[i], stretches[i]) }
+  claim every timed in result { keeps_pace(drill, timed) }
+  claim every i in 0..result.size { follows_on(drill, stretches, result, i) }
 
   // **No crew works in two places at once.** It finishes each stretch before it starts the next.
   claim take_turns(result)
@@ -93,6 +153,7 @@ pub fn previous(stretches: [Stretch], index: Size) -> Size? {
 
 fn job(drill: Exercise, stretch: Stretch, from: Cell, free_at: Int) -> Job {
   claim carries_out(result, stretch) and result.start >= free_at
+  claim keeps_pace(drill, result) and sets_out(drill, result, stretch, from, free_at)
 
   way_in = travel.route(drill, from, stretch.cells[0]) else panic("the stretch has a flaw")
   (approach, start) = pass_along(drill, way_in, free_at, pace: none)
@@ -107,6 +168,7 @@ fn job(drill: Exercise, stretch: Stretch, from: Cell, free_at: Int) -> Job {
 // ends.
 fn pass_along(drill: Exercise, cells: [Cell], start: Int, pace: Pace?) -> (List<Visit>, Int) {
   claim goes_through(result.0, cells, start, result.1)
+  claim fills(drill, result.0, start, result.1, pace else 0)
 
   var visits = List<Visit>(), now = start
   for cell in cells {
