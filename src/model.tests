@@ -88,6 +88,14 @@ pub fn jobs(drill: Exercise, stretches: [Stretch]) -> List<Job> {
   })
 }
 
+// The crew's cell in each minute from 0. It stays in the last one.
+pub fn trail(drill: Exercise, all_jobs: [Job], crew: Size) -> List<Cell> {
+  own = all_jobs.filter(job => job.crew == crew)
+  last = own.last() else return [drill.staging]
+  visits = own.flat_map(job => job.approach + job.work) + last.retreat
+  visits.flat_map(visit => List.filled(visit.until - visit.from, visit.cell))
+}
+
 fn crossing(drill: Exercise, still_air: Int, dx: Int, dy: Int) -> Int {
   from = drill.wind.from
   lengths = F64((dx * dx + dy * dy) * (from.dx * from.dx + from.dy * from.dy)).sqrt()

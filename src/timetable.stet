@@ -26,15 +26,20 @@ pub spec fn goes_through(visits: [Visit], cells: [Cell], from: Int, until: Int) 
     and every i in 0..visits.size {
       visits[i].cell == cells[i] and from <= visits[i].from < visits[i].until <= until
     }
-    and every j in 0..visits.size {
-      every i in 0..j { visits[i].until <= visits[j].from }
-    }
+    and is_in_order(visits)
+}
+
+pub spec fn is_in_order(visits: [Visit]) -> Bool {
+  every j in 0..visits.size {
+    every i in 0..j { visits[i].until <= visits[j].from }
+  }
 }
 
 // The job has every cell of the stretch and of its retreat, and does its parts in order.
 pub spec fn carries_out(timed: Job, stretch: Stretch) -> Bool {
   timed.crew == stretch.crew
     and every visit in timed.approach { visit.until <= timed.start }
+    and is_in_order(timed.approach)
     and goes_through(timed.work, stretch.cells, timed.start, timed.finish)
     and timed.retreat.size == stretch.retreat.size + 1
     and timed.retreat[0].cell == stretch.end()
@@ -104,10 +109,11 @@ pub spec fn follows_on(drill: Exercise, stretches: [Stretch], all_jobs: [Job], i
 pub fn jobs(drill: Exercise, stretches: [Stretch]) -> List<Job> {
   claim result.size == stretches.size
   claim every i in 0..result.size { carries_out(result[i], stretches[i]) }
-  claim every timed in result { keeps_pace(drill, timed) }
+  claim every timed in result { keeps_pace(drill, timed) and has_no_gaps(timed) }
   claim every i in 0..result.size { follows_on(drill, stretches, result, i) }
 
-  // **No crew works in two places at once.** It finishes each stretch before it starts the next.
+  // **No crew works in two places at once.** It finishes each stretch before it leaves for the
+  // next.
   claim take_turns(result)
 
   var done = List<Job>()
@@ -121,20 +127,26 @@ pub fn jobs(drill: Exercise, stretches: [Stretch]) -> List<Job> {
   done
 }
 
+// The crew neither travels nor works on this job before that minute.
+pub spec fn waits_until(timed: Job, minute: Int) -> Bool {
+  minute <= timed.start and every visit in timed.approach { minute <= visit.from }
+}
+
 pub spec fn take_turns(all_jobs: [Job]) -> Bool {
   every j in 0..all_jobs.size {
     every i in 0..j {
-      all_jobs[i].crew != all_jobs[j].crew or all_jobs[i].finish <= all_jobs[j].start
+      all_jobs[i].crew != all_jobs[j].crew or waits_until(all_jobs[j], all_jobs[i].finish)
     }
   }
 }
 
-// The same rule as a crew would put it: whatever it's clearing at any one minute is the same cell.
+// The same rule as a crew would put it: whatever it's crossing or clearing at any one minute is
+// the same cell.
 pub proof fn one_place_at_a_time(drill: Exercise, stretches: [Stretch], minute: Int) {
   claim every a in jobs(drill, stretches) {
     every b in jobs(drill, stretches) {
-      every here in a.work {
-        every there in b.work {
+      every here in a.approach + a.work {
+        every there in b.approach + b.work {
           if a.crew == b.crew
               and here.from <= minute < here.until
               and there.from <= minute < there.until {
@@ -152,8 +164,9 @@ pub fn previous(stretches: [Stretch], index: Size) -> Size? {
 }
 
 fn job(drill: Exercise, stretch: Stretch, from: Cell, free_at: Int) -> Job {
-  claim carries_out(result, stretch) and result.start >= free_at
+  claim carries_out(result, stretch) and waits_until(result, free_at)
   claim keeps_pace(drill, result) and sets_out(drill, result, stretch, from, free_at)
+  claim has_no_gaps(result)
 
   way_in = travel.route(drill, from, stretch.cells[0]) else panic("the stretch has a flaw")
   (approach, start) = pass_along(drill, way_in, free_at, pace: none)
@@ -187,8 +200,28 @@ fn minutes_in(drill: Exercise, cell: Cell, pace: Pace?) -> StepMinutes {
   if pace is some(in_grass) { max(crossing, in_grass * terrain.effort) } else { crossing }
 }
 
+// The job has its crew in this cell at this minute, or left it there when its retreat ended.
+pub spec fn is_at(timed: Job, cell: Cell, minute: Int) -> Bool {
+  (timed.retreat.last() is some(last) and last.cell == cell and last.until <= minute)
+    or any visit in timed.approach + timed.work + timed.retreat {
+      visit.cell == cell and visit.from <= minute < visit.until
+    }
+}
+
+// Each visit begins as the one before it ends, from the way in to the end of the retreat.
+pub spec fn has_no_gaps(timed: Job) -> Bool {
+  visits = timed.approach + timed.work + timed.retreat
+  timed.retreat.size > 0 and every i in 1..visits.size { visits[i].from == visits[i - 1].until }
+}
+
 // Where the plan has a crew at this minute. It only takes the retreat from its last stretch.
 pub fn position(drill: Exercise, all_jobs: [Job], crew: Size, minute: Int) -> Cell {
+  claim if every timed in all_jobs { timed.crew != crew } {
+    result == drill.staging
+  } else if every timed in all_jobs { has_no_gaps(timed) } {
+    any timed in all_jobs { timed.crew == crew and is_at(timed, result, minute) }
+  }
+
   own = all_jobs.filter(each => each.crew == crew)
   current = own.first_where(each => minute < each.finish) else own.last() else return drill.staging
   visits = current.approach + current.work + current.retreat

@@ -43,3 +43,17 @@ test "every minute of a timetable matches a plain model's" (seed: u64, pace: Pac
   drill.crews[0].pace = each(1, pace)
   expect jobs(drill, stretches) == model.jobs(drill, stretches)
 }
+
+test "a crew is where the model has it at every minute, and never jumps" (seed: u64) {
+  (drill, stretches) = random_plan(seed)
+  planned = jobs(drill, stretches)
+  crew: Size = each(0, 1)
+  trail = model.trail(drill, model.jobs(drill, stretches), crew)
+  var before = drill.staging
+  for minute in 0..trail.size + 2 {
+    cell = position(drill, planned, crew, minute)
+    expect cell == trail[min(minute, trail.size - 1)]
+    expect cell == before or cell.is_beside(before)
+    before = cell
+  }
+}

@@ -86,6 +86,15 @@ pub fn judge(drill: Exercise, stretches: [Stretch]) -> Verdict uses nothing {
     }
   }
 
+  // Those visits leave no minute out. Each crew starts and ends where the fire never comes.
+  claim every job in result.played.jobs { timetable.has_no_gaps(job) }
+  claim not result.played.arrivals.has(drill.staging)
+  claim if result.passes {
+    every job in result.played.jobs {
+      job.retreat.last() is some(last) and not result.played.arrivals.has(last.cell)
+    }
+  }
+
   played = outcome.play(drill, stretches)
   var problems = List<Problem?>()
   for index in 0..stretches.size {
@@ -96,6 +105,26 @@ pub fn judge(drill: Exercise, stretches: [Stretch]) -> Verdict uses nothing {
 
   passes = not stretches.is_empty() and problems.all(each => each is none)
   Verdict { played, problems, passes }
+}
+
+// The same rule as a crew would put it: at no minute is the fire where a passing plan has it, even
+// if it has nothing to do, or has long since retreated.
+pub proof fn no_crew_is_caught(drill: Exercise, stretches: [Stretch], crew: Size, minute: Int) {
+  claim if judge(drill, stretches) returns judged and judged.passes {
+    if timetable.position(drill, judged.played.jobs, crew, minute) returns cell {
+      outcome.is_clear_at(judged.played.arrivals, cell, minute)
+    }
+  }
+
+  prove if judge(drill, stretches) returns judged and judged.passes {
+    every job in judged.played.jobs {
+      every cell: Cell {
+        if timetable.is_at(job, cell, minute) {
+          outcome.is_clear_at(judged.played.arrivals, cell, minute)
+        }
+      }
+    }
+  }
 }
 
 // Whether a cell catches alight if the fire arrives at it.
