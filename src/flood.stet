@@ -73,6 +73,7 @@ pub fn earliest(
   goal: Cell?,
   step_minutes: fn(Cell, Direction) -> StepMinutes?,
 ) -> Arrivals {
+  claim terminates
   claim comes_from(result, start, step_minutes)
   claim every cell, minute in result {
     is_beyond(result, goal, minute) or has_tried(result, cell, minute, 8, step_minutes)
@@ -82,6 +83,8 @@ pub fn earliest(
   arrivals[start] = 0
   front.push(Reached { cell: start, minute: 0 }, is_sooner)
   while front.pop(is_sooner) is some(from) {
+    // Each round reaches a new cell, or reaches one sooner, or else shortens the queue.
+    decreases (max_cells - arrivals.size, arrivals.values().sum(), front.size)
     invariant is_heap(front.items(), is_sooner)
     invariant comes_from(arrivals, start, step_minutes)
     invariant every cell, minute in arrivals {
@@ -92,25 +95,79 @@ pub fn earliest(
     if arrivals.get(from.cell) != from.minute { continue }
     if goal == from.cell { break }
 
-    for tried, direction in Direction.all {
-      invariant is_heap(front.items(), is_sooner)
-      invariant comes_from(arrivals, start, step_minutes) and arrivals.get(from.cell) == from.minute
-      invariant has_tried(arrivals, from.cell, from.minute, tried, step_minutes)
-      invariant every cell, minute in arrivals {
-        cell == from.cell
-          or is_queued(front, cell, minute)
-          or has_tried(arrivals, cell, minute, 8, step_minutes)
-      }
-
-      minutes = step_minutes(from.cell, direction) else continue
-      next = Reached { cell: from.cell.step(direction), minute: from.minute + minutes }
-      if arrivals.get(next.cell) is some(known) and known <= next.minute { continue }
-      arrivals[next.cell] = next.minute
-      front.push(next, is_sooner)
-    }
+    spec before = arrivals
+    step_from(from, edit arrivals, edit front, step_minutes)
+    proof stays_tried(before, arrivals, step_minutes)
   }
 
   arrivals
+}
+
+// Queues each neighbor that this cell is a quicker way to.
+fn step_from(
+  from: Reached,
+  edit arrivals: Arrivals,
+  edit front: Heap<Reached>,
+  step_minutes: fn(Cell, Direction) -> StepMinutes?,
+) {
+  proved require arrivals.get(from.cell) == from.minute and from.minute >= 0
+  proved require is_heap(front.items(), is_sooner)
+
+  claim has_tried(arrivals, from.cell, from.minute, 8, step_minutes)
+  claim is_no_later(old arrivals, arrivals) and arrivals.get(from.cell) == from.minute
+  claim every start: Cell {
+    if comes_from(old arrivals, start, step_minutes) { comes_from(arrivals, start, step_minutes) }
+  }
+
+  claim is_heap(front.items(), is_sooner)
+  claim every item in (old front).items() { is_queued(front, item.cell, item.minute) }
+  claim every cell, minute in arrivals {
+    (old arrivals).get(cell) == minute or is_queued(front, cell, minute)
+  }
+
+  claim has_gained(old arrivals, arrivals)
+    or (identical(old arrivals, arrivals) and front.size == old front.size)
+
+  for tried, direction in Direction.all {
+    invariant has_tried(arrivals, from.cell, from.minute, tried, step_minutes)
+    invariant arrivals.get(from.cell) == from.minute
+    invariant every start: Cell {
+      if comes_from(old arrivals, start, step_minutes) { comes_from(arrivals, start, step_minutes) }
+    }
+
+    minutes = step_minutes(from.cell, direction) else continue
+    next = Reached { cell: from.cell.step(direction), minute: from.minute + minutes }
+    if arrivals.get(next.cell) is some(known) and known <= next.minute { continue }
+    arrivals[next.cell] = next.minute
+    front.push(next, is_sooner)
+  }
+}
+
+// Every cell that `before` reaches, `after` reaches at least as soon.
+pub spec fn is_no_later(before: Arrivals, after: Arrivals) -> Bool {
+  every cell, minute in before { after.get(cell) is some(sooner) and sooner <= minute }
+}
+
+proof fn stays_tried(
+  before: Arrivals,
+  after: Arrivals,
+  step_minutes: fn(Cell, Direction) -> StepMinutes?,
+) {
+  require is_no_later(before, after)
+
+  claim every cell, minute in before {
+    if has_tried(before, cell, minute, 8, step_minutes) {
+      has_tried(after, cell, minute, 8, step_minutes)
+    }
+  }
+}
+
+// The most that a Map can hold.
+const max_cells = 1 << 32
+
+spec fn has_gained(before: Arrivals, after: Arrivals) -> Bool {
+  after.size > before.size
+    or (after.size == before.size and after.values().sum() < before.values().sum())
 }
 
 spec fn is_queued(front: Heap<Reached>, cell: Cell, minute: Int) -> Bool {
