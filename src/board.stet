@@ -16,6 +16,9 @@ pub type Board {
 
 // Fails if a stretch has a flaw.
 pub fn Board.new(take drill: Exercise, take stretches: List<Stretch>) -> Board {
+  // **Judging a plan always ends.**
+  claim terminates
+
   claim succeeds == every stretch in old stretches { plan.is_workable(old drill, stretch) }
   claim if succeeds {
     result.drill == old drill and result.stretches == old stretches

@@ -1,4 +1,6 @@
 // The spread model. It uses only whole numbers, so every machine gives the same minutes.
+part proofs/fire
+
 import ./exercise { Exercise, Pace, Wind }
 import ./flood { Arrivals, StepMinutes }
 import ./grid { Cell, Direction, Eighths }
@@ -72,6 +74,7 @@ pub spec fn spares_safe_ground(drill: Exercise, arrivals: Arrivals) -> Bool {
 // the map.
 pub fn spread(drill: Exercise, firebreaks: Set<Cell>) -> Arrivals uses nothing {
   claim result.get(drill.ignition) == 0
+  claim every _, minute in result { minute >= 0 }
   claim is_never_held_up(drill, firebreaks, result)
   claim never_jumps(drill, firebreaks, result)
   claim spares_safe_ground(drill, result)

@@ -30,6 +30,7 @@ pub spec fn is_finished(jobs: [Job], arrivals: Arrivals, index: Int) -> Bool {
 // that they all do, and drops those that are late until none is. Dropping one can only bring the
 // fire sooner, so none comes back, and there's at most one round for each stretch.
 pub fn play(drill: Exercise, stretches: [Stretch]) -> Outcome uses nothing {
+  claim terminates
   claim result.jobs == timetable.jobs(drill, stretches) and result.holds.size == stretches.size
 
   // **An unfinished stretch never stops the fire, and a finished one always does.**
@@ -51,21 +52,55 @@ pub fn play(drill: Exercise, stretches: [Stretch]) -> Outcome uses nothing {
 
   jobs = timetable.jobs(drill, stretches)
   var holds = List.filled(stretches.size, true)
+  spec var last_round = Map<Cell, Int>()
   loop {
+    decreases holds.count(each => each)
+    invariant holds.size == stretches.size
+    invariant every i in 0..holds.size { holds[i] == is_finished(jobs, last_round, i) }
+    invariant every cells: Set<Cell> {
+      if are_held(stretches, holds, cells) { fire.could_happen(drill, cells, last_round) }
+    }
+
     firebreaks = held_cells(stretches, holds)
     arrivals = fire.spread(drill, firebreaks)
     in_time = finished_in_time(jobs, arrivals)
+    proof fire.is_soonest(drill, firebreaks, last_round, arrivals)
+    prove every i in 0..holds.size {
+      if in_time[i] { holds[i] }
+    }
+
     if in_time == holds { return Outcome { jobs, holds, firebreaks, arrivals } }
+    proof fewer_hold(holds, in_time)
+    prove every cells: Set<Cell> {
+      if are_held(stretches, in_time, cells) { fire.could_happen(drill, cells, arrivals) }
+    } by {
+      fire.keeps_its_paths(drill, firebreaks, cells, arrivals)
+    }
+
     holds = in_time
+    spec last_round = arrivals
+  }
+}
+
+proof fn fewer_hold(before: [Bool], after: [Bool]) {
+  require after.size == before.size,
+    every i in 0..after.size {
+      if after[i] { before[i] }
+    }
+
+  claim after == before or after.count(each => each) < before.count(each => each)
+}
+
+spec fn are_held(stretches: [Stretch], holds: [Bool], cells: Set<Cell>) -> Bool {
+  every cell: Cell {
+    cells.has(cell) == any i in 0..stretches.size { holds[i] and stretches[i].cells.has(cell) }
   }
 }
 
 fn held_cells(stretches: [Stretch], holds: [Bool]) -> Set<Cell> {
   require holds.size == stretches.size
 
-  claim every cell: Cell {
-    result.has(cell) == any i in 0..stretches.size { holds[i] and stretches[i].cells.has(cell) }
-  }
+  claim are_held(stretches, holds, result)
 
   var cells = Set<Cell>()
   for index, stretch in stretches {
