@@ -1,7 +1,8 @@
 // Judges a plan: the minutes that it has to spare, whether it passes, and what burns.
 import ./exercise { Exercise, Margin }
+import ./fire
 import ./flood { Arrivals }
-import ./grid { Cell }
+import ./grid { Cell, Direction }
 import ./outcome { Outcome }
 import ./plan { Stretch }
 import ./timetable { Job, Visit }
@@ -9,11 +10,21 @@ import ./timetable { Job, Visit }
 // The minutes from when a crew is done with a cell until the fire arrives, or none if it never
 // does.
 pub fn spare(arrivals: Arrivals, visit: Visit) -> Int? {
+  claim match arrivals.get(visit.cell) {
+    some(arrival) => result is some(minutes) and visit.until + minutes == arrival
+    none => result is none
+  }
+
   (try arrivals.get(visit.cell)) - visit.until
 }
 
 // No cell of a stretch is any use until the last one is cleared.
 pub fn work_deadlines(job: Job) -> List<Visit> {
+  claim result.size == job.work.size
+  claim every i in 0..result.size {
+    result[i].cell == job.work[i].cell and result[i].until == job.finish
+  }
+
   job.work.map(visit => Visit { ..visit, until: job.finish })
 }
 
@@ -21,6 +32,13 @@ pub fn work_deadlines(job: Job) -> List<Visit> {
 pub type Band = too_late | tight | enough | never_reached
 
 pub fn band(minutes_spare: Int?, margin: Margin) -> Band {
+  claim match result {
+    :too_late => minutes_spare is some(minutes) and minutes <= 0
+    :tight => minutes_spare is some(minutes) and 0 < minutes < margin
+    :enough => minutes_spare is some(minutes) and 0 < minutes and margin <= minutes
+    :never_reached => minutes_spare is none
+  }
+
   minutes = minutes_spare else return :never_reached
   if minutes <= 0 { :too_late } else if minutes < margin { :tight } else { :enough }
 }
@@ -29,6 +47,18 @@ pub fn band(minutes_spare: Int?, margin: Margin) -> Band {
 pub data Pinch { cell: Cell, minutes: Int }
 
 pub fn pinch(arrivals: Arrivals, visits: [Visit]) -> Pinch? {
+  claim every visit in visits {
+    if arrivals.get(visit.cell) is some(arrival) {
+      result is some(least) and least.minutes <= arrival - visit.until
+    }
+  }
+
+  claim if result is some(least) {
+    any visit in visits {
+      visit.cell == least.cell and arrivals.get(visit.cell) == visit.until + least.minutes
+    }
+  }
+
   reached = visits.filter_map(visit => some(Pinch {
     cell: visit.cell,
     minutes: try spare(arrivals, visit),
@@ -56,6 +86,9 @@ spec fn is_sound(drill: Exercise, stretches: [Stretch], played: Outcome, index: 
 // The first reason, if there is one, that this stretch fails the plan.
 pub fn problem(drill: Exercise, stretches: [Stretch], played: Outcome, index: Size) -> Problem? {
   claim (result is none) == is_sound(drill, stretches, played, index)
+  claim (result == :unfinished) == not played.holds[index]
+  claim (result == :no_retreat)
+    == (played.holds[index] and drill.terrain(stretches[index].retreat_end()) != :safe)
 
   if not played.holds[index] { return :unfinished }
   if drill.terrain(stretches[index].retreat_end()) != :safe { return :no_retreat }
@@ -66,11 +99,23 @@ pub fn problem(drill: Exercise, stretches: [Stretch], played: Outcome, index: Si
   if is_short { :lacks_margin } else { none }
 }
 
+// A retreat's figure can't disagree with the verdict. It's green or cyan exactly when the retreat
+// keeps the margin.
+pub proof fn figure_agrees(job: Job, arrivals: Arrivals, margin: Margin) {
+  claim if pinch(arrivals, job.retreat) returns least {
+    keeps_margin(job, arrivals, margin)
+      == (band(least?.minutes, margin) is :enough | :never_reached)
+  }
+}
+
 // `problems` has an item for each stretch.
 pub data Verdict { played: Outcome, problems: List<Problem?>, passes: Bool }
 
 pub fn judge(drill: Exercise, stretches: [Stretch]) -> Verdict uses nothing {
   claim result.played == outcome.play(drill, stretches)
+  claim result.problems.size == stretches.size and every i in 0..stretches.size {
+    result.problems[i] == problem(drill, stretches, result.played, i)
+  }
 
   // **A plan fails if a retreat lacks the margin anywhere,** and only for the reasons here.
   claim result.passes
@@ -132,9 +177,19 @@ pub fn has_fuel(drill: Exercise, played: Outcome, cell: Cell) -> Bool {
   drill.terrain(cell)?.burn_minutes is not none and not played.firebreaks.has(cell)
 }
 
+spec fn burns(drill: Exercise, played: Outcome, cell: Cell) -> Bool {
+  drill.terrain(cell) is some(:grass | :long_grass | :scrub | :forest | :house)
+    and not played.firebreaks.has(cell)
+}
+
 pub data Damage { hectares: Int = 0, houses: Int = 0, escapes: Bool = false }
 
 pub fn damage(drill: Exercise, played: Outcome) -> Damage {
+  claim result.hectares == played.arrivals.keys().count(cell => burns(drill, played, cell))
+  claim result.houses == played.arrivals.keys()
+    .count(cell => burns(drill, played, cell) and drill.terrain(cell) == :house)
+  claim result.escapes == any cell, _ in played.arrivals { drill.terrain(cell) is none }
+
   var total = Damage {}
   for cell, _ in played.arrivals {
     if drill.terrain(cell) is none { total.escapes = true }
@@ -144,4 +199,17 @@ pub fn damage(drill: Exercise, played: Outcome) -> Damage {
   }
 
   total
+}
+
+// A fire that's called contained burns nothing at the edge of the map.
+pub proof fn containment_is_real(drill: Exercise, played: Outcome, cell: Cell, way: Direction) {
+  require fire.is_never_held_up(drill, played.firebreaks, played.arrivals)
+  require played.arrivals.has(cell), burns(drill, played, cell)
+
+  claim if damage(drill, played) returns total and not total.escapes {
+    drill.terrain(cell.step(way)) is not none
+  }
+
+  prove flood.leads_to(cell, way, cell.step(way))
+  prove drill.terrain(cell.step(way)) == :safe or played.arrivals.has(cell.step(way))
 }
