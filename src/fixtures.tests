@@ -4,6 +4,7 @@ import ./exercise { Exercise }
 import ./grid { Cell }
 import ./map_file
 import ./plan { Stretch }
+import ./travel
 
 pub fn at(x: Int, y: Int) -> Cell { Cell { x, y } }
 
@@ -57,6 +58,47 @@ pub fn random_plan(seed: u64) -> (Exercise, List<Stretch>) {
     if stretch.flaw(drill) is not none { continue }
     stretch.cells.append(wander(drill, start, rng.below(8), edit rng))
     stretch.retreat = wander(drill, stretch.end(), 25, edit rng)
+    stretches.push(stretch)
+  }
+
+  (drill, stretches)
+}
+
+// An 8 by 5 paddock inside a road, which has up to two gaps. Unlike `random_plan`'s, this fire is
+// often contained, and the plan often passes.
+pub fn fenced_plan(seed: u64) -> (Exercise, List<Stretch>) {
+  var rng = random.new(seed), rows = List.filled(5, List.filled(8, u8('=')))
+  symbols = `...""%%TTHH=~`
+  for y in 1..4 {
+    for x in 1..7 { rows[y][x] = symbols[rng.below(symbols.size)] }
+  }
+
+  for _ in 0..rng.below(3) { rows[4 * rng.below(2)][rng.below(8)] = '.' }
+
+  // A track across the paddock leaves one cell for the fire to get through, or none.
+  if rng.below(2) == 0 {
+    gap = rng.below(4)
+    for y in 1..4 {
+      if y != gap { rows[y][4] = '=' }
+    }
+  }
+
+  rows[2][1] = '*'
+  rows[2][7] = '@'
+  wind = "{grid.Direction.all[rng.below(8)].label} {rng.below(15)}"
+  drill = drill_on(rows.join(" ").utf8_lossy(), wind, margin: rng.below(30))
+  var stretches = List<Stretch>()
+  for _ in 0..=rng.below(3) {
+    start = at(2 + rng.below(5), rng.below(5))
+    var stretch = drawn(rng.below(2), start, "")
+    if stretch.flaw(drill) is not none { continue }
+    stretch.cells.append(wander(drill, start, rng.below(5), edit rng))
+    stretch.retreat = wander(drill, stretch.end(), rng.below(8), edit rng)
+    if rng.below(5) > 0 {
+      stretch.retreat += travel.route(drill, stretch.retreat_end(), drill.staging)
+        else panic("it came that way")
+    }
+
     stretches.push(stretch)
   }
 

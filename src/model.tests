@@ -108,12 +108,22 @@ fn crossing(drill: Exercise, still_air: Int, dx: Int, dy: Int) -> Int {
   minutes
 }
 
+// `finished` has an item for each job.
+pub data Night {
+  drill: Exercise,
+  jobs: List<Job>,
+  finished: List<Bool>,
+  arrivals: Arrivals,
+  burnt: List<Cell>,
+}
+
 // Lives through the night a minute at a time, and never looks ahead. The fire moves first.
-pub fn night(drill: Exercise, all_jobs: [Job]) -> (List<Bool>, Arrivals) {
+pub fn night(drill: Exercise, stretches: [Stretch]) -> Night {
+  all_jobs = jobs(drill, stretches)
   var arrivals = Map<Cell, Int>(), cleared = Set<Cell>(), withdrawn = Set<Size>()
   var finished = List.filled(all_jobs.size, false)
   var sparks: List<(Cell, Int)> = [(drill.ignition, 0)]
-  var now = 0
+  var now = 0, burnt = List<Cell>()
   while not sparks.is_empty() or all_jobs.any(job => job.finish >= now) {
     for (cell, _) in sparks.filter(spark => spark.1 == now) {
       terrain = ground(drill, cell)
@@ -121,6 +131,7 @@ pub fn night(drill: Exercise, all_jobs: [Job]) -> (List<Bool>, Arrivals) {
       arrivals[cell] = now
       still_air = burn_minutes(terrain) else continue
       if cleared.has(cell) { continue }
+      burnt.push(cell)
       for dx in -1..=1 {
         for dy in -1..=1 {
           if dx == 0 and dy == 0 { continue }
@@ -144,5 +155,32 @@ pub fn night(drill: Exercise, all_jobs: [Job]) -> (List<Bool>, Arrivals) {
     now += 1
   }
 
-  (finished, arrivals)
+  Night { drill, jobs: all_jobs, finished, arrivals, burnt }
+}
+
+pub fn Night.houses(self) -> Int { @burnt.count(cell => ground(@drill, cell) == :house) }
+
+pub fn Night.is_contained(self) -> Bool {
+  @burnt.all(cell => 0 < cell.x < @drill.rows[0].size - 1 and 0 < cell.y < @drill.rows.size - 1)
+}
+
+// The fewest minutes between the crew being done with one of these cells and the fire arriving.
+pub fn Night.spare(self, visits: [Visit], done_at: Int? = none) -> Int? {
+  reached = visits.filter(visit => @arrivals.has(visit.cell))
+  reached.map(visit => @arrivals[visit.cell] - (done_at else visit.until)).min()
+}
+
+pub fn Night.has_retreat(self, job: Job) -> Bool {
+  ground(@drill, job.retreat[job.retreat.size - 1].cell) == :safe
+}
+
+pub fn Night.has_margin(self, job: Job) -> Bool {
+  least = @spare(job.retreat) else return true
+  least >= max(@drill.margin, 1)
+}
+
+pub fn Night.passes(self) -> Bool {
+  @finished.has(true)
+    and not @finished.has(false)
+    and @jobs.all(job => @has_retreat(job) and @has_margin(job))
 }

@@ -1,4 +1,4 @@
-import ./fixtures { at, drawn, drill_on, random_plan }
+import ./fixtures { at, drawn, drill_on, fenced_plan, random_plan }
 import ./model
 
 test "a stretch that's finished in time stops the fire" {
@@ -41,9 +41,10 @@ test "a crew can't clear a stretch by driving through the fire to it" {
 }
 
 test "the outcome matches a minute-by-minute model" (seed: u64) {
-  (drill, stretches) = random_plan(seed)
+  (drill, stretches) = each(random_plan(seed), fenced_plan(seed))
   played = play(drill, stretches)
-  expect (played.holds, played.arrivals) == model.night(drill, model.jobs(drill, stretches))
+  night = model.night(drill, stretches)
+  expect (played.holds, played.arrivals) == (night.finished, night.arrivals)
 }
 
 test "rubbing out the unfinished stretches changes no arrival minute" (seed: u64) {
