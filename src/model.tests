@@ -184,3 +184,9 @@ pub fn Night.passes(self) -> Bool {
     and not @finished.has(false)
     and @jobs.all(job => @has_retreat(job) and @has_margin(job))
 }
+
+// The color and the sign for so many minutes to spare: red, yellow, green or cyan.
+pub fn Night.look(self, spare: Int?) -> (u8, Char) {
+  minutes = spare else return (51, ' ')
+  if minutes < 1 { (196, '!') } else if minutes < @drill.margin { (220, '?') } else { (46, ' ') }
+}
