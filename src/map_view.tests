@@ -145,3 +145,18 @@ test "a retreat's step turns yellow a minute short of the margin, and red at a t
   tied = Board.new(drill_on("*...@", margin: 0), [drawn(0, at(3, 0), "", "WWEEE")])
   expect tile_at(painted(tied, 0), at(1, 0)).text == "<!"
 }
+
+test "a map that has scrolled shows each cell as the whole map does" (seed: u64, x: u8, y: u8) {
+  (drill, stretches) = fenced_plan(seed)
+  cursor = at(Int(x) % drill.width(), Int(y) % drill.height())
+  state = App { ..App.new(Board.new(drill, stretches)), cursor }
+  var whole = Frame.new((40, 8)), window = Frame.new((8, 3))
+  paint(edit whole, state)
+  paint(edit window, state)
+  (column, row) = window.cursor else panic("the cursor is out of sight")
+  for index in 0..12 {
+    shown = at(index % 4, index / 4)
+    cell = at(cursor.x - column / 2 + shown.x, cursor.y - row + shown.y)
+    expect tile_at(window.runs(), shown) == tile_at(whole.runs(), cell)
+  }
+}

@@ -3,6 +3,7 @@ import random
 import ./board { Board }
 import ./fixtures
 import ./map_file
+import ./model
 
 fn practice() -> App {
   App.new(Board.new(map_file.parse(map_file.practice_map), []))
@@ -30,6 +31,28 @@ test "the cursor says when the fire arrives, and stays on the map" {
   expect screen_after("k".repeat(8) + "\x1b[D".repeat(13))
     .contains("5,8 long grass: the fire arrives at minute 3.")
   expect screen_after("jl".repeat(30)).contains("26,18 forest")
+}
+
+test "the lines under the map are about the cursor's cell and the selected stretch" (
+  seed: u64,
+  x: u8,
+  y: u8,
+) {
+  (drill, stretches) = fixtures.fenced_plan(seed)
+  night = model.night(drill, stretches)
+  var state = App.new(Board.new(drill, stretches)), session = ui.Session.new((160, 24))
+  state.cursor = fixtures.at(Int(x) % drill.width(), Int(y) % drill.height())
+  state.selected = Size.of(stretches.size - 1)
+  screen = render(edit session, edit state).text()
+  expect screen.contains(match night.arrivals.get(state.cursor) {
+    some(minute) if night.burnt.has(state.cursor) => ": the fire arrives at minute {minute}."
+    some(minute) => ": the fire stops here at minute {minute}."
+    none => ": the fire never arrives."
+  })
+
+  if state.selected is some(index) {
+    expect screen.contains(debrief.stretch_text(state.board, index))
+  }
 }
 
 test "m shows the arrival minutes" {
