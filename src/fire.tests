@@ -1,4 +1,5 @@
 import ./fixtures { at, drill_on }
+import ./model
 
 fn first_row(rows: Str, wind: Str = "N 0", firebreaks: [Cell] = []) -> List<Int?> {
   drill = drill_on(rows, wind)
@@ -29,4 +30,12 @@ test "the fire never arrives at safe ground" { expect first_row("*S.@") == [0, n
 
 test "the fire slips between cells that touch only at a corner" {
   expect spread(drill_on("*=@ =.="), Set()).get(at(1, 1)) == 12
+}
+
+test "in any wind, each step takes as long as in the model" (wind: Wind) {
+  drill = Exercise { ..drill_on("*@"), wind }
+  for still_air in [8, 12, 18, 30] {
+    expect Direction.all.map(way => crossing_minutes(still_air, wind, way))
+      == Direction.all.map(way => model.crossing(drill, still_air, way.dx, way.dy))
+  }
 }

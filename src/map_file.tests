@@ -52,3 +52,18 @@ test "a damaged map is refused, or is still whole" (position: u8, byte: u8) {
   expect parsed.rows.all(row => row.size == parsed.width())
   expect parsed.terrain(parsed.ignition) == :long_grass and parsed.terrain(parsed.staging) == :safe
 }
+
+test "each point of the compass is read as the place that the wind comes from" {
+  (point, dx, dy) = each(
+    ("N", 0, -1),
+    ("NE", 1, -1),
+    ("E", 1, 0),
+    ("SE", 1, 1),
+    ("S", 0, 1),
+    ("SW", -1, 1),
+    ("W", -1, 0),
+    ("NW", -1, -1),
+  )
+  from = parse(small.replace("nw", point)).wind.from
+  expect (from.dx, from.dy) == (dx, dy)
+}

@@ -96,7 +96,7 @@ pub fn trail(drill: Exercise, all_jobs: [Job], crew: Size) -> List<Cell> {
   visits.flat_map(visit => List.filled(visit.until - visit.from, visit.cell))
 }
 
-fn crossing(drill: Exercise, still_air: Int, dx: Int, dy: Int) -> Int {
+pub fn crossing(drill: Exercise, still_air: Int, dx: Int, dy: Int) -> Int {
   from = drill.wind.from
   lengths = F64((dx * dx + dy * dy) * (from.dx * from.dx + from.dy * from.dy)).sqrt()
   downwind = F64(0 - dx * from.dx - dy * from.dy) / lengths

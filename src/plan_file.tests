@@ -111,6 +111,7 @@ test "a file that isn't a valid plan is refused, and left alone" with scenarios 
     (`{"crew":0,"cells":[]}`, "doesn't hold a plan"),
     (`{"crew":2,"cells":[{"x":1,"y":0}]}`, "no such crew"),
     (`{"crew":0,"cells":[{"x":1,"y":0}],"retreat":[{"x":5,"y":0}]}`, "has to be beside"),
+    (`{"crew":0,"cells":[{"x":1,"y":0}],"retreat":[{"x":1,"y":1}]}`, "off the map"),
   )
   contents = `{"map":` + map + `,"stretches":[` + stretch + "]}"
   with_machine(() => {
@@ -158,4 +159,17 @@ test "a plan gives the same arrival minutes after it's saved and read back" (see
   file = PlanFile { map: "", stored: none, own_contents: [] }
   read_back = json.decode_saved<Saved>(file.contents_for(stretches))
   expect Board.new(drill, read_back.stretches).judged == Board.new(drill, stretches).judged
+}
+
+// The first version of the program printed this debriefing. Plans are judged again when they're
+// opened, so a change that breaks this test changes the plans that brigades have already saved.
+const old_plan: Str = embed "golden/back-paddock.json"
+const old_debriefing: Str = embed "golden/back-paddock.txt"
+
+test "a plan from an earlier version keeps its minutes" with scenarios {
+  with_machine(() => {
+    write_file("plan.json", old_plan)
+    expect run_command("plan.json --report")
+      == CommandResult { exit_code: 0, stdout: old_debriefing }
+  })
 }

@@ -103,6 +103,7 @@ test "whatever is pressed, the plan is valid and the pen is at its end" (seed: u
     stretches = state.board.stretches
     expect stretches.all(stretch => stretch.flaw(state.board.drill) is none)
     expect (state.selected is none) == stretches.is_empty()
+    if state.page is :debriefing(report) { expect report == debrief.report(state.board) }
     if state.pen != :lifted {
       expect state.selected is some(index) and stretches[index].retreat_end() == state.cursor
     }
