@@ -9,7 +9,7 @@ pub type Board {
   pub readonly judged: Verdict,
 }
   // **No plan has a gap, or a step into water,** whether it was drawn or read from a file.
-  claim every stretch in @stretches { plan.is_workable(@drill, stretch) }
+  claim plan.are_workable(@drill, @stretches)
 
   // **The same plan always gives the same minutes,** however it was drawn, undone or reopened.
   claim @judged == verdict.judge(@drill, @stretches)
@@ -19,7 +19,7 @@ pub fn Board.new(take drill: Exercise, take stretches: List<Stretch>) -> Board {
   // **Judging a plan always ends.**
   claim terminates
 
-  claim succeeds == every stretch in old stretches { plan.is_workable(old drill, stretch) }
+  claim succeeds == plan.are_workable(old drill, old stretches)
   claim if succeeds {
     result.drill == old drill and result.stretches == old stretches
   }

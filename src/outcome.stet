@@ -30,6 +30,8 @@ pub spec fn is_finished(jobs: [Job], arrivals: Arrivals, index: Int) -> Bool {
 // that they all do, and drops those that are late until none is. Dropping one can only bring the
 // fire sooner, so none comes back, and there's at most one round for each stretch.
 pub fn play(drill: Exercise, stretches: [Stretch]) -> Outcome uses nothing {
+  proved require plan.are_workable(drill, stretches)
+
   claim terminates
   claim result.jobs == timetable.jobs(drill, stretches) and result.holds.size == stretches.size
 

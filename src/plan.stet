@@ -39,6 +39,22 @@ pub spec fn is_workable(drill: Exercise, stretch: Stretch) -> Bool {
     and travel.is_unbroken(drill, stretch.end(), stretch.retreat)
 }
 
+pub spec fn are_workable(drill: Exercise, stretches: [Stretch]) -> Bool {
+  every stretch in stretches { is_workable(drill, stretch) }
+}
+
+// Water never comes between two stretches, since a crew could go back by the staging ground.
+pub proof fn can_go_between(drill: Exercise, first: Stretch, next: Stretch) {
+  require is_workable(drill, first), is_workable(drill, next)
+
+  claim travel.can_reach(drill, first.end(), next.cells[0])
+
+  travel.is_reached(drill, first.cells[0], first.cells[1..], first.end())
+  travel.ways_join(drill, drill.staging, first.cells[0], first.end())
+  travel.can_return(drill, drill.staging, first.end())
+  travel.ways_join(drill, first.end(), drill.staging, next.cells[0])
+}
+
 // Says why a stretch can't be part of any plan for this exercise, whatever the fire does.
 pub fn Stretch.flaw(self, drill: Exercise) -> Flaw? {
   claim (result is none) == is_workable(drill, self)

@@ -105,8 +105,10 @@ pub spec fn follows_on(drill: Exercise, stretches: [Stretch], all_jobs: [Job], i
   }
 }
 
-// Returns a job for each stretch. None of them may have a flaw.
+// Returns a job for each stretch.
 pub fn jobs(drill: Exercise, stretches: [Stretch]) -> List<Job> {
+  proved require plan.are_workable(drill, stretches)
+
   claim result.size == stretches.size
   claim every i in 0..result.size { carries_out(result[i], stretches[i]) }
   claim every timed in result { keeps_pace(drill, timed) and has_no_gaps(timed) }
@@ -118,6 +120,10 @@ pub fn jobs(drill: Exercise, stretches: [Stretch]) -> List<Job> {
 
   var done = List<Job>()
   for index, stretch in stretches {
+    prove every other in stretches { travel.can_reach(drill, other.end(), stretch.cells[0]) } by {
+      plan.can_go_between(drill, other, stretch)
+    }
+
     done.push(match previous(stretches, index) {
       some(last) => job(drill, stretch, stretches[last].end(), done[last].finish)
       none => job(drill, stretch, drill.staging, 0)
@@ -143,6 +149,8 @@ pub spec fn take_turns(all_jobs: [Job]) -> Bool {
 // The same rule as a crew would put it: whatever it's crossing or clearing at any one minute is
 // the same cell.
 pub proof fn one_place_at_a_time(drill: Exercise, stretches: [Stretch], minute: Int) {
+  require plan.are_workable(drill, stretches)
+
   claim every a in jobs(drill, stretches) {
     every b in jobs(drill, stretches) {
       every here in a.approach + a.work {
@@ -164,6 +172,8 @@ pub fn previous(stretches: [Stretch], index: Size) -> Size? {
 }
 
 fn job(drill: Exercise, stretch: Stretch, from: Cell, free_at: Int) -> Job {
+  proved require plan.is_workable(drill, stretch), travel.can_reach(drill, from, stretch.cells[0])
+
   claim carries_out(result, stretch) and waits_until(result, free_at)
   claim keeps_pace(drill, result) and sets_out(drill, result, stretch, from, free_at)
   claim has_no_gaps(result)
@@ -180,6 +190,8 @@ fn job(drill: Exercise, stretch: Stretch, from: Cell, free_at: Int) -> Job {
 // Visits the cells in turn, clearing them if there's a `pace`. Also returns the minute when that
 // ends.
 fn pass_along(drill: Exercise, cells: [Cell], start: Int, pace: Pace?) -> (List<Visit>, Int) {
+  proved require every cell in cells { travel.is_open(drill, cell) }
+
   claim goes_through(result.0, cells, start, result.1)
   claim fills(drill, result.0, start, result.1, pace else 0)
 
@@ -195,6 +207,8 @@ fn pass_along(drill: Exercise, cells: [Cell], start: Int, pace: Pace?) -> (List<
 
 // Clearing a cell is never quicker than just crossing it.
 fn minutes_in(drill: Exercise, cell: Cell, pace: Pace?) -> StepMinutes {
+  proved require travel.is_open(drill, cell)
+
   terrain = drill.terrain(cell) else panic("the stretch has a flaw")
   crossing = terrain.travel_minutes else panic("the stretch has a flaw")
   if pace is some(in_grass) { max(crossing, in_grass * terrain.effort) } else { crossing }

@@ -1,4 +1,6 @@
 // How crews get about.
+part proofs/travel
+
 import ./exercise { Exercise, Pace }
 import ./flood { Arrivals }
 import ./grid { Cell, sides }
@@ -33,8 +35,11 @@ pub spec fn is_quickest(drill: Exercise, from: Cell, cells: [Cell], to: Cell) ->
   }
 }
 
+// Unlike a List, this can be any length, so two of them can be joined.
+spec data Way { cells: List<Cell> }
+
 pub spec fn can_reach(drill: Exercise, from: Cell, to: Cell) -> Bool {
-  any way: List<Cell> { is_way(drill, from, way, to) }
+  any way: Way { is_way(drill, from, way.cells, to) }
 }
 
 // Returns the cells of the quickest way, without `from` and with `to`, or none if water cuts it
@@ -56,40 +61,27 @@ pub fn route(drill: Exercise, from: Cell, to: Cell) -> List<Cell>? {
     no_way_is_quicker(drill, arrivals, from, other, to)
   }
 
+  prove every other: Way {
+    if is_way(drill, from, other.cells, to) { arrivals.has(to) }
+  } by {
+    no_way_is_quicker(drill, arrivals, from, other.cells, to)
+  }
+
   var cells = List<Cell>(), cell = to, minute = try arrivals.get(to)
   while cell != from {
     invariant arrivals.get(cell) == minute
+    invariant cell == to or not flood.is_beyond(arrivals, to, minute)
     invariant arrivals.get(to) == minute + total_minutes(drill, cells.reversed())
     invariant is_way(drill, cell, cells.reversed(), to)
 
     cells.push(cell)
+    prove minutes(drill, cell) is not none  // So this panic never happens.
     minute -= minutes(drill, cell) else panic("a cell that was reached can be crossed")
     back = sides.first_where(side => arrivals.get(cell.step(side)) == minute)
+    prove back is not none  // Nor does this one.
     cell = cell.step(back else panic("each cell was reached from a neighbor"))
   }
 
+  proof is_reached(drill, from, cells.reversed(), to)
   cells.reversed()
-}
-
-// Every step has been tried from each cell that's reached sooner than `to`.
-spec fn has_searched(drill: Exercise, arrivals: Arrivals, to: Cell) -> Bool {
-  every cell, minute in arrivals {
-    flood.is_beyond(arrivals, to, minute) or every next: Cell {
-      if grid.share_a_side(next, cell) and drill.terrain(next)?.travel_minutes is some(delay) {
-        arrivals.get(next) is some(reached) and reached <= minute + delay
-      }
-    }
-  }
-}
-
-// The search gets to the end of any way at least as soon, unless it has stopped at `to` by then.
-proof fn no_way_is_quicker(drill: Exercise, arrivals: Arrivals, from: Cell, way: [Cell], to: Cell) {
-  require has_searched(drill, arrivals, to), arrivals.get(from) == 0, is_unbroken(drill, from, way)
-
-  claim flood.is_beyond(arrivals, to, total_minutes(drill, way))
-    or flood.is_beyond(arrivals, way.last() else from, total_minutes(drill, way))
-
-  if way.size > 0 {
-    no_way_is_quicker(drill, arrivals, from, way[..way.size - 1], to)
-  }
 }

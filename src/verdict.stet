@@ -112,6 +112,8 @@ pub proof fn figure_agrees(job: Job, arrivals: Arrivals, margin: Margin) {
 pub data Verdict { played: Outcome, problems: List<Problem?>, passes: Bool }
 
 pub fn judge(drill: Exercise, stretches: [Stretch]) -> Verdict uses nothing {
+  proved require plan.are_workable(drill, stretches)
+
   claim result.played == outcome.play(drill, stretches)
   claim result.problems.size == stretches.size and every i in 0..stretches.size {
     result.problems[i] == problem(drill, stretches, result.played, i)
@@ -155,6 +157,8 @@ pub fn judge(drill: Exercise, stretches: [Stretch]) -> Verdict uses nothing {
 // The same rule as a crew would put it: at no minute is the fire where a passing plan has it, even
 // if it has nothing to do, or has long since retreated.
 pub proof fn no_crew_is_caught(drill: Exercise, stretches: [Stretch], crew: Size, minute: Int) {
+  require plan.are_workable(drill, stretches)
+
   claim if judge(drill, stretches) returns judged and judged.passes {
     if timetable.position(drill, judged.played.jobs, crew, minute) returns cell {
       outcome.is_clear_at(judged.played.arrivals, cell, minute)
