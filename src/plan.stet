@@ -49,10 +49,9 @@ pub proof fn can_go_between(drill: Exercise, first: Stretch, next: Stretch) {
 
   claim travel.can_reach(drill, first.end(), next.cells[0])
 
-  travel.is_reached(drill, first.cells[0], first.cells[1..], first.end())
   travel.ways_join(drill, drill.staging, first.cells[0], first.end())
   travel.can_return(drill, drill.staging, first.end())
-  travel.ways_join(drill, first.end(), drill.staging, next.cells[0])
+  travel.ways_join(drill, first.end(), drill.staging, next.cells[0])  // Back, and then out again.
 }
 
 // Says why a stretch can't be part of any plan for this exercise, whatever the fire does.

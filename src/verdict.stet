@@ -147,6 +147,11 @@ pub fn judge(drill: Exercise, stretches: [Stretch]) -> Verdict uses nothing {
   for index in 0..stretches.size {
     invariant problems.size == index
 
+    // Without this, the claim about `passes` takes a long search.
+    invariant every i in 0..index {
+      (problems[i] is none) == is_sound(drill, stretches, played, i)
+    }
+
     problems.push(problem(drill, stretches, played, index))
   }
 
@@ -162,16 +167,6 @@ pub proof fn no_crew_is_caught(drill: Exercise, stretches: [Stretch], crew: Size
   claim if judge(drill, stretches) returns judged and judged.passes {
     if timetable.position(drill, judged.played.jobs, crew, minute) returns cell {
       outcome.is_clear_at(judged.played.arrivals, cell, minute)
-    }
-  }
-
-  prove if judge(drill, stretches) returns judged and judged.passes {
-    every job in judged.played.jobs {
-      every cell: Cell {
-        if timetable.is_at(job, cell, minute) {
-          outcome.is_clear_at(judged.played.arrivals, cell, minute)
-        }
-      }
     }
   }
 }
@@ -215,5 +210,4 @@ pub proof fn containment_is_real(drill: Exercise, played: Outcome, cell: Cell, w
   }
 
   prove flood.leads_to(cell, way, cell.step(way))
-  prove drill.terrain(cell.step(way)) == :safe or played.arrivals.has(cell.step(way))
 }

@@ -29,8 +29,6 @@ pub proof fn is_reached(drill: Exercise, from: Cell, cells: [Cell], to: Cell) {
   require is_way(drill, from, cells, to)
 
   claim can_reach(drill, from, to)
-
-  prove is_way(drill, from, Way { cells }.cells, to)
 }
 
 pub proof fn ways_join(drill: Exercise, from: Cell, via: Cell, to: Cell) {
@@ -66,9 +64,7 @@ proof fn can_retrace(drill: Exercise, from: Cell, cells: [Cell], to: Cell) {
 
   claim can_reach(drill, to, from)
 
-  if cells.size == 0 {
-    is_reached(drill, to, [], from)
-  } else {
+  if cells.size > 0 {
     rest = cells[..cells.size - 1]
     before = rest.last() else from
     can_retrace(drill, from, rest, before)
