@@ -14,6 +14,10 @@
 4. No plan passes that has a crew in a cell when the fire is there.
 5. The same plan always gives the same arrival minutes.
 6. A saved plan is never lost or half written, and the debriefing shows the plan that was drawn.
+7. The fire never reaches safe ground.
+8. A plan with a gap, or a step into water or off the map, is refused.
+9. The colors, the sidebar and the debriefing agree with the verdict and its minutes.
+10. Judging a plan always ends.
 
 ## Other rules
 - The fire spreads to all eight neighbors, so it slips between two stretches, roads or creeks that touch only at a corner. Crews move only north, south, east and west, so one stretch has no such gap.
@@ -25,6 +29,7 @@
 - Clearing a cell takes the crew's pace times the cell's work, but is never quicker than crossing it. A crew crosses a stretch's first cell on its way in, before it starts to clear it.
 - A crew that doesn't finish one stretch finishes none of its later ones. All of such a stretch is red.
 - A stretch's minutes to spare are counted from when all of it is finished. Yellow on a stretch or a way in is only a warning, since the margin is for retreats. A retreat includes the cell where the work ends.
+- Where marks share a cell, the map shows red before yellow before the rest, and then a stretch before a route. From the 27th stretch on, a stretch's two letters leave no room for its `!` or `?`.
 - A stretch that ends on safe ground needs no more retreat. An empty plan doesn't pass.
 - Stretches may overlap. A cell takes its full time whenever it's cleared, and is no quicker to cross afterward. A house in a finished stretch is saved.
 - A new stretch goes to the crew that has the fewest.
