@@ -156,6 +156,16 @@ pub fn judge(drill: Exercise, stretches: [Stretch]) -> Verdict uses nothing {
   }
 
   passes = not stretches.is_empty() and problems.all(each => each is none)
+
+  // A crew that's ahead of the fire when it finishes was ahead of it in each cell that it cleared.
+  prove if passes {
+    every job in played.jobs {
+      outcome.is_ahead(job, played.arrivals)
+        and keeps_margin(job, played.arrivals, drill.margin)
+        and every visit in job.work { visit.until <= job.finish }
+    }
+  }
+
   Verdict { played, problems, passes }
 }
 
