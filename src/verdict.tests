@@ -20,6 +20,14 @@ test "a retreat needs the margin in the cell that it starts from" {
   expect judge(drill_on("*....@", margin: 41), [stretch]).problems == [:lacks_margin]
 }
 
+test "drawing the way back as part of the stretch doesn't get around the margin" {
+  // The crew always clears one cell and leaves it at minute 6. The fire is there at 20.
+  (work, retreat) = each(("", "EEE"), ("E", "EE"), ("EE", "E"), ("EEE", ""))
+  stretch = drawn(0, at(2, 0), work, retreat)
+  expect judge(drill_on("*..==@", margin: 14), [stretch]).passes
+  expect judge(drill_on("*..==@", margin: 15), [stretch]).problems == [:lacks_margin]
+}
+
 test "a crew that leaves as the fire arrives is caught, even with no margin" {
   tied = judge(drill_on("*...@", margin: 0), [drawn(0, at(3, 0), "", "WWEEE")])
   expect pinch(tied.played.arrivals, tied.played.jobs[0].retreat)?.minutes == 0
