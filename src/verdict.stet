@@ -69,18 +69,31 @@ pub fn pinch(arrivals: Arrivals, visits: [Visit]) -> Pinch? {
 
 pub type Problem = unfinished | no_retreat | lacks_margin
 
-spec fn keeps_margin(job: Job, arrivals: Arrivals, margin: Int) -> Bool {
-  every visit in job.retreat {
-    if arrivals.get(visit.cell) is some(arrival) {
-      visit.until + margin <= arrival and visit.until < arrival
-    }
+spec fn has_margin(visit: Visit, arrivals: Arrivals, margin: Int) -> Bool {
+  if arrivals.get(visit.cell) is some(arrival) {
+    visit.until + margin <= arrival and visit.until < arrival
   }
+}
+
+// After this step of the work, there's nothing left to clear.
+spec fn is_done_clearing(drill: Exercise, job: Job, step: Int) -> Bool {
+  every later in step + 1..job.work.size {
+    drill.terrain(job.work[later].cell) is some(:road | :safe)
+  }
+}
+
+// A crew with nothing left to clear is retreating, even along cells that were drawn as its stretch.
+spec fn keeps_margin(drill: Exercise, job: Job, arrivals: Arrivals) -> Bool {
+  every visit in job.retreat { has_margin(visit, arrivals, drill.margin) }
+    and every step in 0..job.work.size {
+      if is_done_clearing(drill, job, step) { has_margin(job.work[step], arrivals, drill.margin) }
+    }
 }
 
 spec fn is_sound(drill: Exercise, stretches: [Stretch], played: Outcome, index: Int) -> Bool {
   played.holds[index]
     and drill.terrain(stretches[index].retreat_end()) == :safe
-    and keeps_margin(played.jobs[index], played.arrivals, drill.margin)
+    and keeps_margin(drill, played.jobs[index], played.arrivals)
 }
 
 // The first reason, if there is one, that this stretch fails the plan.
@@ -101,10 +114,10 @@ pub fn problem(drill: Exercise, stretches: [Stretch], played: Outcome, index: Si
 
 // A retreat's figure can't disagree with the verdict. It's green or cyan exactly when the retreat
 // keeps the margin.
-pub proof fn figure_agrees(job: Job, arrivals: Arrivals, margin: Margin) {
+pub proof fn figure_agrees(drill: Exercise, job: Job, arrivals: Arrivals) {
   claim if pinch(arrivals, job.retreat) returns least {
-    keeps_margin(job, arrivals, margin)
-      == (band(least?.minutes, margin) is :enough | :never_reached)
+    keeps_margin(drill, job, arrivals)
+      == (band(least?.minutes, drill.margin) is :enough | :never_reached)
   }
 }
 
@@ -161,7 +174,7 @@ pub fn judge(drill: Exercise, stretches: [Stretch]) -> Verdict uses nothing {
   prove if passes {
     every job in played.jobs {
       outcome.is_ahead(job, played.arrivals)
-        and keeps_margin(job, played.arrivals, drill.margin)
+        and keeps_margin(drill, job, played.arrivals)
         and every visit in job.work { visit.until <= job.finish }
     }
   }
