@@ -59,7 +59,7 @@ fn retreat_text(shown: Board, index: Size) -> Text {
   played = shown.judged.played
   problem = shown.judged.problems[index]
   if problem == :no_retreat { return "It has no retreat to safe ground" }
-  least = verdict.pinch(played.arrivals, played.jobs[index].retreat)
+  least = verdict.pinch(played.arrivals, verdict.way_back(shown.drill, played.jobs[index]))
     else return "The fire never reaches its retreat"
   shortfall = if problem == :lacks_margin { ", which lacks the margin" } else { "" }
   "Its retreat has {least.minutes} min to spare at {least.cell.label()}{shortfall}"

@@ -52,9 +52,9 @@ fn expected_paragraph(night: Night, index: Size) -> Text {
 
   retreat: Text = if not night.has_retreat(job) {
     "It has no retreat to safe ground"
-  } else if night.spare(job.retreat) is some(minutes) {
+  } else if night.spare(night.way_back(job)) is some(minutes) {
     warning = if night.has_margin(job) { "" } else { ", which lacks the margin" }
-    "Its retreat has {minutes} min to spare at {place(tightest(night, job.retreat))}{warning}"
+    "Its retreat has {minutes} min to spare at {place(tightest(night, night.way_back(job)))}{warning}"
   } else {
     "The fire never reaches its retreat"
   }

@@ -174,8 +174,19 @@ pub fn Night.has_retreat(self, job: Job) -> Bool {
   ground(@drill, job.retreat[job.retreat.size - 1].cell) == :safe
 }
 
+// Traces the crew's steps backward until it finds one that cleared something.
+pub fn Night.way_back(self, job: Job) -> List<Visit> {
+  var visits = copy job.retreat
+  for visit in job.work.reversed() {
+    visits.insert(0, visit)
+    if burn_minutes(ground(@drill, visit.cell)) is not none { break }
+  }
+
+  visits
+}
+
 pub fn Night.has_margin(self, job: Job) -> Bool {
-  least = @spare(job.retreat) else return true
+  least = @spare(@way_back(job)) else return true
   least >= max(@drill.margin, 1)
 }
 

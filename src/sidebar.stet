@@ -57,7 +57,7 @@ fn stretch_row(shown: Board, index: Size, is_selected: Bool) {
   (work, retreat) = match shown.judged.problems[index] {
     some(:unfinished) => (figure("lost", :too_late), Run { text: "" })
     some(:no_retreat) => (in_time, figure("none", :too_late))
-    some(:lacks_margin) | none => (in_time, least_spare(shown, job.retreat))
+    some(:lacks_margin) | none => (in_time, least_spare(shown, verdict.way_back(shown.drill, job)))
   }
 
   pointer = if is_selected { ">" } else { " " }

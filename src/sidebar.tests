@@ -38,7 +38,7 @@ test "the sidebar's verdict, losses and figures are the model's" (seed: u64) {
     } else if not night.has_retreat(job) {
       [work, ("none!", red)]
     } else {
-      [work, expected_figure(night, night.spare(job.retreat))]
+      [work, expected_figure(night, night.spare(night.way_back(job)))]
     }
 
     expect lines[7 + index][1..].starts_with(

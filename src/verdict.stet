@@ -78,7 +78,7 @@ spec fn has_margin(visit: Visit, arrivals: Arrivals, margin: Int) -> Bool {
 // After this step of the work, there's nothing left to clear.
 spec fn is_done_clearing(drill: Exercise, job: Job, step: Int) -> Bool {
   every later in step + 1..job.work.size {
-    drill.terrain(job.work[later].cell) is some(:road | :safe)
+    drill.terrain(job.work[later].cell)?.burn_minutes is none
   }
 }
 
@@ -88,6 +88,20 @@ spec fn keeps_margin(drill: Exercise, job: Job, arrivals: Arrivals) -> Bool {
     and every step in 0..job.work.size {
       if is_done_clearing(drill, job, step) { has_margin(job.work[step], arrivals, drill.margin) }
     }
+}
+
+// The steps that need the margin: from the last cell that takes any clearing, to the retreat's end.
+pub fn way_back(drill: Exercise, job: Job) -> List<Visit> {
+  claim every arrivals: Arrivals {
+    keeps_margin(drill, job, arrivals)
+      == every visit in result { has_margin(visit, arrivals, drill.margin) }
+  }
+
+  last_cleared = job.work.find_last_where(visit => {
+    drill.terrain(visit.cell) is some(terrain) and terrain.effort > 0
+  })
+
+  job.work[(last_cleared else 0)..] + job.retreat
 }
 
 spec fn is_sound(drill: Exercise, stretches: [Stretch], played: Outcome, index: Int) -> Bool {
@@ -105,7 +119,7 @@ pub fn problem(drill: Exercise, stretches: [Stretch], played: Outcome, index: Si
 
   if not played.holds[index] { return :unfinished }
   if drill.terrain(stretches[index].retreat_end()) != :safe { return :no_retreat }
-  is_short = played.jobs[index].retreat.any(visit => {
+  is_short = way_back(drill, played.jobs[index]).any(visit => {
     band(spare(played.arrivals, visit), drill.margin) is :too_late | :tight
   })
 
@@ -115,7 +129,7 @@ pub fn problem(drill: Exercise, stretches: [Stretch], played: Outcome, index: Si
 // A retreat's figure can't disagree with the verdict. It's green or cyan exactly when the retreat
 // keeps the margin.
 pub proof fn figure_agrees(drill: Exercise, job: Job, arrivals: Arrivals) {
-  claim if pinch(arrivals, job.retreat) returns least {
+  claim if pinch(arrivals, way_back(drill, job)) returns least {
     keeps_margin(drill, job, arrivals)
       == (band(least?.minutes, drill.margin) is :enough | :never_reached)
   }

@@ -58,7 +58,7 @@ test "the minutes that are shown agree with the verdict" (seed: u64) {
   for index, job in judged.played.jobs {
     work = pinch(judged.played.arrivals, work_deadlines(job))
     if work is some(least) and least.minutes <= 0 { expect judged.problems[index] == :unfinished }
-    retreat = pinch(judged.played.arrivals, job.retreat)
+    retreat = pinch(judged.played.arrivals, way_back(drill, job))
     if retreat is some(least) and least.minutes < max(drill.margin, 1) {
       expect not judged.passes
     } else {
