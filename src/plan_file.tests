@@ -73,6 +73,24 @@ test "two members on one file don't overwrite each other" with scenarios {
   })
 }
 
+test "a refused save doesn't make another member's plan fair game later" with scenarios {
+  with_machine(() => {
+    first = start_showing("plan.json --map map.txt", "NO PLAN YET")
+    second = start_showing("plan.json --map map.txt", "NO PLAN YET")
+    first.type_text("h ")
+    scenarios.wait(1s)
+    press(second, "h 2", "NOT SAVED")
+    second.type_text("h")
+
+    // The first member ends up with a plan that the second had along the way.
+    first.type_text("2")
+    expect quit(first) == 0
+    scenarios.wait(1s)
+    expect run_command("plan.json --report").stdout.contains("from minute 2 to 12")
+    expect quit(second) == 1
+  })
+}
+
 test "a save that fails at any step is tried again" with scenarios {
   steps = each(0..16)
   with_machine(() => {
