@@ -1,4 +1,6 @@
-// These tests run the real main, several times on one simulated machine.
+// Most of these tests run the real main, several times on one simulated machine.
+import random
+import system { FakeDisk }
 import extra/tui
 import server/scenarios {
   CommandResult, HostProcess, becomes_true, read_file, run_command, start_command, write_file,
@@ -89,6 +91,40 @@ test "a refused save doesn't make another member's plan fair game later" with sc
     expect run_command("plan.json --report").stdout.contains("from minute 2 to 12")
     expect quit(second) == 1
   })
+}
+
+// There are few of these plans, so that members often draw the same one.
+fn plan_at(x: Int) -> List<Stretch> { [fixtures.drawn(0, fixtures.at(x, 0), "")] }
+
+// `known` is the plan that a member last had in the file. A save that the disk failed may have
+// landed, for all that they can tell, so that one counts as theirs too.
+data Member { file: PlanFile, known: Int = 0, failed_on_disk: Int? = none }
+
+test "a member's save replaces their own plan, and nobody else's" (seed: u64)
+    with Fs, Disk, FileInfo, FileControl = FakeDisk.new() {
+  var first = open("plan.json", fixtures.map_text("*....@")).0
+  first.save("plan.json", plan_at(0))
+  var members = List.filled_by(3, _ => Member { file: open("plan.json", none).0 })
+  var rng = random.new(seed), in_file = 0
+  for _ in 0..30 {
+    edit member = members[rng.below(3)]
+    drawn = rng.below(5)
+    is_full = rng.below(3) == 0 and drawn != in_file  // What's there already needs no room.
+    if member.file.holds(plan_at(drawn)) { continue }
+    Fs.free_bytes = if is_full { 0 } else { 1_000_000 }
+    var is_saved = true
+    member.file.save("plan.json", plan_at(drawn)) catch _ { is_saved = false }
+
+    is_own = in_file == member.known or in_file == member.failed_on_disk
+    if is_own {
+      if not is_full { in_file = drawn }
+      member.known = in_file
+      member.failed_on_disk = if is_full { drawn } else { none }
+    }
+
+    expect is_saved == (is_own and not is_full)
+    expect open("plan.json", none).1.stretches == plan_at(in_file)
+  }
 }
 
 test "a save that fails at any step is tried again" with scenarios {
