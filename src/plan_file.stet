@@ -70,12 +70,14 @@ pub fn PlanFile.save(edit self, path: Path, stretches: [Stretch]) {
   if @holds(stretches) { return }
   contents = @contents_for(stretches)
   @stored = none
-  @own_contents.push_unique(contents)
   io.update(path, wait: 1s, found => {
     if found is some(bytes) and not @own_contents.any(own => own.bytes == bytes) {
       fail io.error(path, :changed)
     }
 
+    // However this save ends, it leaves what was found or what's new.
+    @own_contents.retain(own => found == own.bytes)
+    @own_contents.push_unique(contents)
     copy contents.bytes
   })
 
