@@ -160,3 +160,20 @@ test "a map that has scrolled shows each cell as the whole map does" (seed: u64,
     expect tile_at(window.runs(), shown) == tile_at(whole.runs(), cell)
   }
 }
+
+test "a late stretch keeps its sign when it has two letters" {
+  var stretches = List.filled(26, drawn(0, at(5, 0), ""))
+  stretches.push(drawn(1, at(1, 0), ""))
+  expect tile_at(painted(Board.new(drill_on("*....@"), stretches), 0), at(1, 0)).text == "!!"
+}
+
+test "the arrival minutes hide neither a warning nor a crew" {
+  late = Board.new(drill_on("*....@"), [drawn(1, at(1, 0), "")])
+  (replay, row) = each(
+    (none, " 0  8!20 32 44 @@"),
+    (some(app.Replay { minute: 3, is_playing: false }), " 0  8 20 #2 44 #1"),
+  )
+  var frame = Frame.new((40, 1))
+  paint(edit frame, App { ..App.new(late), selected: none, shows_minutes: true, replay })
+  expect frame.text().lines() == [row]
+}
