@@ -177,3 +177,26 @@ test "the arrival minutes hide neither a warning nor a crew" {
   paint(edit frame, App { ..App.new(late), selected: none, shows_minutes: true, replay })
   expect frame.text().lines() == [row]
 }
+
+test "in every view, a warning or a crew can be told without its color" (
+  seed: u64,
+  shows_minutes: Bool,
+  when: u8?,
+) {
+  (drill, drawn_last) = random_plan(seed)
+  stretches = List.filled(each(0, 26), drawn(0, drill.staging, "")) + drawn_last
+  replay = when.map(minute => app.Replay { minute: Int(minute) % 80, is_playing: false })
+  var frame = Frame.new((80, 8))
+  opened = App.new(Board.new(drill, stretches))
+  paint(edit frame, App { ..opened, cursor: at(-1, -1), shows_minutes, replay })
+
+  latest = model.night(drill, stretches).arrivals.values().max() else 0
+  width = if shows_minutes { "{latest} ".size } else { 2 }
+  for run in frame.runs().flat_map(row => row) {
+    for tile in run.text.bytes.chunks(width) {
+      expect tile.has('!') == (run.style.color == :numbered(196))
+      expect tile.has('?') == (run.style.color == :numbered(220))
+      expect tile.has('#') == (run.style.background == :numbered(129))
+    }
+  }
+}
