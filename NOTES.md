@@ -29,7 +29,7 @@
 - Clearing a cell takes the crew's pace times the cell's work, but is never quicker than crossing it. A crew crosses a stretch's first cell on its way in, before it starts to clear it.
 - A crew that doesn't finish one stretch finishes none of its later ones. All of such a stretch is red.
 - A stretch's minutes to spare are counted from when all of it is finished. Yellow on a stretch or a way in is only a warning, since the margin is for retreats. A retreat starts in the last cell that takes any clearing, so any road at the end of a stretch needs the margin too, as does a stretch that's all road.
-- Where marks share a cell, the map shows red before yellow before the rest, and then a stretch before a route. From the 27th stretch on, a stretch's two letters leave no room for its `!` or `?`.
+- Where marks share a cell, the map shows red before yellow before the rest, and then a stretch before a route. From the 27th stretch on, `!!` or `??` takes the place of its letters where there's a warning. An arrival minute keeps its cell's `!` or `?`, and gives way to a crew.
 - A stretch that ends on safe ground needs no retreat marked. An empty plan doesn't pass.
 - Stretches may overlap. A cell takes its full time whenever it's cleared, and is no quicker to cross afterward. A house in a finished stretch is saved.
 - A new stretch goes to the crew that has the fewest.

@@ -30,6 +30,7 @@ pub const last_fire_shade: u8 = 236
 // In a replay, a cell is drawn in flames for this long after the fire arrives.
 const flame_minutes = 8
 const flames = Style { color: :numbered(226), background: :numbered(202), bold: true }
+const crew_style = Style { color: white, background: :numbered(129), bold: true }
 
 // The sign says the same as the color, for those who can't tell red from green.
 pub table band_look(band: Band) -> (Color, Char) {
@@ -53,18 +54,18 @@ pub fn paint(edit frame: Frame, state: App) {
   width = cell_width(state)
   (left, right) = visible_span(state.cursor.x, frame.columns / width, drill.width())
   (top, bottom) = visible_span(state.cursor.y, frame.rows, drill.height())
-  marks = if state.replay is some(now) {
-    replay_marks(state, now.minute)
-  } else {
-    plan_marks(state)
-  }
-
+  marks = if state.replay is none { plan_marks(state) } else { stretch_marks(state) }
+  crews = crew_places(state)
   for y in top..bottom {
     for x in left..right {
       cell = Cell { x, y }
       var tile = copy marks.get(cell)?.tile else ground_tile(state, cell)
       if state.shows_minutes and state.board.judged.played.arrivals.get(cell) is some(minute) {
-        tile.text = "{minute} ".pad_start(width)
+        tile.text = "{minute}{marks.get(cell)?.sign else ' '}".pad_start(width)
+      }
+
+      if crews.get(cell) is some(crew) {
+        tile = Run { text: "#{crew + 1}".last_bytes(width), style: crew_style }
       }
 
       if cell == state.cursor {
@@ -107,8 +108,9 @@ fn ground_tile(state: App, cell: Cell) -> Run {
 
 // Where marks share a cell, the one with the lowest rank shows: a warning before anything else, and
 // then a stretch before a route.
-data Mark { tile: Run, rank: (Int, Bool) }
+data Mark { tile: Run, sign: Char, rank: (Int, Bool) }
 
+// In a replay, these are only the cells that have been cleared so far.
 fn stretch_marks(state: App) -> Map<Cell, Mark> {
   played = state.board.judged.played
   var marks = Map<Cell, Mark>()
@@ -154,7 +156,10 @@ fn mark_for(symbol: Str, band: Band, is_route: Bool) -> Mark {
   (_, sign) = band_look(band)
   style = Style { ..band_style(band), reverse: not is_route }
   urgency = min(Int(band), Int(Band.enough))
-  Mark { tile: Run { text: "{symbol}{sign}".first_bytes(2), style }, rank: (urgency, is_route) }
+
+  // Where there's no room for both, the warning matters more than the name.
+  text: Text = if symbol.size > 1 and sign != ' ' { "{sign}{sign}" } else { "{symbol}{sign}" }
+  Mark { tile: Run { text: text.first_bytes(2), style }, sign, rank: (urgency, is_route) }
 }
 
 fn place(edit marks: Map<Cell, Mark>, cell: Cell, take mark: Mark) {
@@ -166,15 +171,14 @@ fn arrow(from: Cell, to: Cell) -> Str {
   if to.x > from.x { ">" } else if to.x < from.x { "<" } else if to.y > from.y { "v" } else { "^" }
 }
 
-// The cells that the crews have cleared by this minute, and the crews themselves.
-fn replay_marks(state: App, minute: Int) -> Map<Cell, Mark> {
+// Which crew is in which cell. They're only shown in a replay.
+fn crew_places(state: App) -> Map<Cell, Size> {
   drill = state.board.drill
-  var marks = stretch_marks(state)
+  var crews = Map<Cell, Size>()
+  now = state.replay else return crews
   for crew in 0..drill.crews.size {
-    cell = timetable.position(drill, state.board.judged.played.jobs, crew, minute)
-    style = Style { color: white, background: :numbered(129), bold: true }
-    marks[cell] = Mark { tile: Run { text: "#{crew + 1}".last_bytes(2), style }, rank: (0, false) }
+    crews[timetable.position(drill, state.board.judged.played.jobs, crew, now.minute)] = crew
   }
 
-  marks
+  crews
 }

@@ -131,7 +131,7 @@ test "the arrival minutes that are shown are the model's" (seed: u64) {
   width = "{night.arrivals.values().max() else 0} ".size
   lines = frame.text().lines().map(line => line.pad_end(80))
   for cell in all_cells(night) {
-    shown = lines[cell.y][cell.x * width..(cell.x + 1) * width]
+    shown = lines[cell.y][cell.x * width..(cell.x + 1) * width - 1]  // The rest is its sign.
     expect shown.trim().to_int() == night.arrivals.get(cell)
   }
 }
