@@ -1,6 +1,7 @@
 // A Session runs the view with no terminal.
 import random
 import ./board { Board }
+import ./exercise
 import ./fixtures
 import ./map_file
 import ./model
@@ -139,4 +140,16 @@ test "two crews together can contain the practice fire" {
   grader = "{"k".repeat(8)} 1kkkk{"h".repeat(8)} k{"l".repeat(14)}"
   expect screen_after(tractor + grader).contains(each("PLAN PASSES", "0 houses", "is contained"))
   expect screen_after(tractor + grader + "2").contains(each("PLAN FAILS", "3 houses"))
+}
+
+// The practice map, with more crews than its own three.
+fn with_tankers(crews: Int) -> exercise.Exercise {
+  tankers = List.filled_by(crews - 3, index => "crew: Tanker {index + 4}, 4\n")
+  map_file.parse(map_file.practice_map.replace("map:", "{tankers.join("")}map:"))
+}
+
+test "a dozen crews leave room for the plan's figures" {
+  stretch = fixtures.drawn(0, fixtures.at(17, 12), "")
+  var state = App.new(Board.new(with_tankers(12), [stretch])), session = ui.Session.new((80, 24))
+  expect render(edit session, edit state).text().contains(each("none!", "runs off the map"))
 }
