@@ -5,6 +5,7 @@ import ./exercise
 import ./fixtures
 import ./map_file
 import ./model
+import ./plan
 
 fn practice() -> App {
   App.new(Board.new(map_file.parse(map_file.practice_map), []))
@@ -152,4 +153,27 @@ test "a dozen crews leave room for the plan's figures" {
   stretch = fixtures.drawn(0, fixtures.at(17, 12), "")
   var state = App.new(Board.new(with_tankers(12), [stretch])), session = ui.Session.new((80, 24))
   expect render(edit session, edit state).text().contains(each("none!", "runs off the map"))
+}
+
+test "however many crews and stretches there are, the sidebar shows each of its parts" (
+  crews: u8,
+  count: u8,
+  choice: u8,
+  extra_rows: u8,
+) {
+  drill = with_tankers(3 + Int(crews) % 30)
+  stretches = List.filled_by(1 + Int(count) % 30, index => {
+    fixtures.drawn(index * 7 % drill.crews.size, drill.staging, "")
+  })
+
+  selected = Int(choice) % stretches.size
+  var state = App { ..App.new(Board.new(drill, stretches)), selected }
+  var session = ui.Session.new((80, 24 + Int(extra_rows) % 30))
+  screen = render(edit session, edit state).text()
+  crew = stretches[selected].crew
+  expect screen.contains(" {crew + 1} {drill.crews[crew].name} ")
+  expect screen.contains(">{plan.letter(selected)} ")
+  expect ["PLAN PASSES", "3 houses.", "runs off the map.", "tight?", "later"].all(
+    part => screen.contains(part)
+  )
 }
