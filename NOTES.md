@@ -32,6 +32,7 @@
 - Where marks share a cell, the map shows red before yellow before the rest, and then a stretch before a route. From the 27th stretch on, `!!` or `??` takes the place of its letters where there's a warning. An arrival minute keeps its cell's `!` or `?`, and gives way to a crew.
 - A stretch that ends on safe ground needs no retreat marked. An empty plan doesn't pass.
 - Stretches may overlap. A cell takes its full time whenever it's cleared, and is no quicker to cross afterward. A house in a finished stretch is saved.
+- If the crews and the stretches don't all fit beside the map, they share the room. The lists scroll to the selected stretch and its crew, and an arrow points to any rows that are out of sight.
 - A new stretch goes to the crew that has the fewest.
 - A replay shows crews where the plan would have them, even after the fire has beaten them.
 - A plan's file holds its own copy of the map, and a different `--map` is refused. A new plan has no file until it changes. What's half drawn is saved too, but what could be undone isn't.

@@ -19,8 +19,15 @@ pub fn show(state: App) {
       style: headline_style(state.board),
     )
     ui.text(debrief.damage_text(state.board))
-    crew_list(state.board)
-    stretch_list(state)
+    ui.with_size((_, rows) => {
+      // Under their two headings, each list gets half the room, and any that the other can't use.
+      room = max(rows - 2, 0)
+      crew_rows =
+        min(state.board.drill.crews.size, max(room / 2, room - state.board.stretches.size))
+      crew_list(state, crew_rows)
+      stretch_list(state, room - crew_rows)
+    })
+
     legend()
   })
 }
@@ -30,25 +37,36 @@ fn headline_style(shown: Board) -> Style {
   map_view.band_style(if shown.judged.passes { :enough } else { :too_late })
 }
 
-fn crew_list(shown: Board) {
-  ui.label("Crew               min/cell", style: bold)
-  for index, crew in shown.drill.crews {
+// The part of a list that's in view, and arrows toward the rest.
+data Window { first: Int, end: Int, arrows: Text }
+
+fn window_on(item: Size, count: Size, rows: Int) -> Window {
+  end = min(max(item + 1, rows), count)
+  first = max(end - rows, 0)
+  up = if first > 0 { "↑" } else { " " }
+  down = if end < count { "↓" } else { " " }
+  Window { first, end, arrows: up + down }
+}
+
+fn crew_list(state: App, rows: Int) {
+  crews = state.board.drill.crews
+  assigned = state.selected.map(index => state.board.stretches[index].crew)
+  window = window_on(assigned else 0, crews.size, rows)
+  ui.label("Crew {window.arrows}            min/cell", style: bold)
+  for index in window.first..window.end {
     ui.row(gap: 1, () => {
-      ui.label(" {index + 1} {crew.name}", width: :fill)
-      ui.label("{crew.pace}")
+      ui.label(" {index + 1} {crews[index].name}", width: :fill)
+      ui.label("{crews[index].pace}")
     })
   }
 }
 
-fn stretch_list(state: App) {
-  ui.label("Stretch       spare retreat", style: bold)
-  ui.with_size((_, rows) => {
-    selected = state.selected else return
-    first = max(selected + 1 - rows, 0)
-    for index in first..min(first + rows, state.board.stretches.size) {
-      stretch_row(state.board, index, is_selected: index == selected)
-    }
-  })
+fn stretch_list(state: App, rows: Int) {
+  window = window_on(state.selected else 0, state.board.stretches.size, rows)
+  ui.label("Stretch {window.arrows}    spare retreat", style: bold)
+  for index in window.first..window.end {
+    stretch_row(state.board, index, is_selected: state.selected == index)
+  }
 }
 
 fn stretch_row(shown: Board, index: Size, is_selected: Bool) {

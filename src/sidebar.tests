@@ -56,3 +56,14 @@ test "a long list of stretches scrolls to the selected one, with its own figures
   expect frame.text().lines().filter(line => line.contains("none!"))
     == [">AB Slow     clear    none!"]
 }
+
+test "a list's heading points to the rows that are out of sight" {
+  (count, selected, heading) = each(
+    (9, 8, "Stretch       spare retreat"),
+    (10, 8, "Stretch  ↓    spare retreat"),
+    (10, 9, "Stretch ↑     spare retreat"),
+    (11, 9, "Stretch ↑↓    spare retreat"),
+  )
+  shown = Board.new(drill_on("*=...@"), List.filled(count, drawn(0, at(4, 0), "")))
+  expect rendered(App { ..App.new(shown), selected }).text().lines()[6] == heading
+}
