@@ -46,6 +46,8 @@ test "u takes back a retreat, and then its stretch" {
   expect after("h  luuu").notice == "There's nothing to undo."
 }
 
+test "one u takes back a stretch that ends on safe ground" { expect plan_after("h l u").is_empty() }
+
 test "a new stretch goes to the least busy crew" {
   expect plan_after("h  l".repeat(3)).map(stretch => stretch.crew) == [0, 1, 0]
 }
