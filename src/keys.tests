@@ -1,3 +1,4 @@
+import random
 import ./board { Board }
 import ./fixtures { at, drawn, drill_on }
 import ./plan { Stretch }
@@ -47,6 +48,21 @@ test "u takes back a retreat, and then its stretch" {
 }
 
 test "one u takes back a stretch that ends on safe ground" { expect plan_after("h l u").is_empty() }
+
+test "whatever was pressed, each undo changes the plan, until it's as it began" (seed: u64) {
+  var rng = random.new(seed), typed = ""
+  keys = "hhjkl   rrecxu12\t"
+  for _ in 0..30 { typed.push(keys[rng.below(keys.size)]) }
+
+  var state = after(typed + escape)
+  loop {
+    before = state.board.stretches
+    state.undo()
+    if state.board.stretches == before { break }
+  }
+
+  expect state.notice == "There's nothing to undo." and state.board.stretches.is_empty()
+}
 
 test "a new stretch goes to the least busy crew" {
   expect plan_after("h  l".repeat(3)).map(stretch => stretch.crew) == [0, 1, 0]
