@@ -55,7 +55,13 @@ fn App.begin_change(edit self, apply: fn(edit List<Stretch>)) -> ignorable Bool 
   true
 }
 
+// Passes over any change that came to nothing, such as a retreat with no steps.
 pub fn App.undo(edit self) {
+  while @history.last() is some(before) and before[..] == @board.stretches { @history.pop() }
+  @cancel_change()
+}
+
+pub fn App.cancel_change(edit self) {
   before = @history.pop() else return @notice.add("There's nothing to undo.")
   @change((edit stretches) => stretches = before)
   @pen = :lifted

@@ -47,7 +47,7 @@ fn while_planning(edit state: App) {
 
 fn while_drawing(edit state: App) {
   if ui.is_pressed(:char(' '), help: "done") or ui.is_pressed(:enter) { state.finish_drawing() }
-  if ui.is_pressed(:escape, help: "cancel") { state.undo() }
+  if ui.is_pressed(:escape, help: "cancel") { state.cancel_change() }
 }
 
 fn while_looking(edit state: App) {

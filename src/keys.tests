@@ -38,6 +38,7 @@ test "water is refused with a reason, which the next key clears" {
 test "r marks the retreat again, and Esc puts back what was there" {
   expect plan_after("h  lrklj") == [drawn(0, at(3, 1), "", "NES")]
   expect plan_after("h  lrk{escape}") == [drawn(0, at(3, 1), "", "E")]
+  expect plan_after("h  {escape}") == [drawn(0, at(3, 1), "")]
   expect plan_after("h hh{escape}").is_empty()
 }
 
