@@ -6,6 +6,10 @@
 - **What else fails a plan?** The spec names only the margin. We also fail a plan for a stretch that isn't finished in time, for one with no retreat to safe ground, and for a crew that meets the fire on its way in. Burnt land and houses are reported, but don't fail it.
 - **When does a crew retreat?** Every stretch needs its own retreat, which is timed from the minute that the stretch is finished. A crew with more to do goes straight on to its next stretch, so its earlier retreats are escape routes that it doesn't use.
 - **How does a crew get to its stretch?** Members don't draw that. It takes the quickest way over the ground, and doesn't steer around the fire.
+- **Should a crew take the safer of two equally quick ways in?** A fixed compass order picks one, and can lose a stretch. In still air on the rows `*..@`, `....`, `....`, a crew bound for the bottom left goes through the fire, but with the rows upside down it gets to the top left safely. Choosing by the fire would change the minutes of saved plans.
+- **Should the margin apply before the retreat?** We say no, so a crew may go in, move between stretches, or clear grass all the way to safe ground with only a minute to spare, until its last cell. That shows as yellow, and passes.
+- **Is a plan still a member's once it's saved?** If someone else then changes or deletes the file, the member is only told when they next change their plan, and a deleted file is then written again. If they just quit, nothing is said or printed. We could check at quitting, but that would also warn someone who was only looking.
+- **May two crews have one name?** We allow it, and they're separate crews, though the debriefing then reads as if one were in two places.
 
 ## Rules that must always hold
 1. An unfinished stretch never stops the fire, and one that's finished in time always does.
@@ -33,8 +37,9 @@
 - A stretch that ends on safe ground needs no retreat marked. An empty plan doesn't pass.
 - Stretches may overlap. A cell takes its full time whenever it's cleared, and is no quicker to cross afterward. A house in a finished stretch is saved.
 - If the crews and the stretches don't all fit beside the map, they share the room. The lists scroll to the selected stretch and its crew, and an arrow points to any rows that are out of sight.
-- A new stretch goes to the crew that has the fewest.
-- A replay shows crews where the plan would have them, even after the fire has beaten them.
-- A plan's file holds its own copy of the map, and a different `--map` is refused. A new plan has no file until it changes. What's half drawn is saved too, but what could be undone isn't.
-- If a plan can't be saved, or someone else has changed its file, the screen says so and the save is tried again. If it still fails at the end, the plan is printed and the exit code is 1.
+- A new stretch goes to the crew that has the fewest. Undo puts back the plan, but not which stretch was selected.
+- A replay shows crews where the plan would have them, even after the fire has beaten them. Of several in one cell, it shows the last.
+- When the fire cuts off a way in, the debriefing names the cell where the crew would be latest, which may not be the first where it meets the fire.
+- A plan's file holds its own copy of the map, and a different `--map` is refused, even if only its comments or line endings differ. A new plan has no file until it changes. What's half drawn is saved too, but what could be undone isn't.
+- If a change can't be saved, as when someone else has changed the file, the screen says so and the save is tried again. If it still fails at the end, the plan is printed and the exit code is 1.
 - A map's wind is 0 to 400 km/h, its margin 0 to 1440 minutes, and a crew's pace 1 to 1440 minutes a cell. Lines that start with `#` before `map:` are comments.
