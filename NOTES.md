@@ -1,15 +1,7 @@
 # Notes
 
 ## Open questions about the spec
-- **Does the cleared part of an unfinished stretch do anything?** We say no. If the fire reaches any cell of a stretch before the whole stretch is done, all of it burns as if nobody had touched it.
-- **Who wins a tie?** The fire. A stretch that's finished in the minute that the fire arrives is too late, and a crew that leaves a cell in that minute is caught, even with a margin of 0. A retreat with exactly the margin passes.
-- **What else fails a plan?** The spec names only the margin. We also fail a plan for a stretch that isn't finished in time, for one with no retreat to safe ground, and for a crew that meets the fire on its way in. Burnt land and houses are reported, but don't fail it.
-- **When does a crew retreat?** Every stretch needs its own retreat, which is timed from the minute that the stretch is finished. A crew with more to do goes straight on to its next stretch, so its earlier retreats are escape routes that it doesn't use.
-- **How does a crew get to its stretch?** Members don't draw that. It takes the quickest way over the ground, and doesn't steer around the fire.
-- **Should a crew take the safer of two equally quick ways in?** A fixed compass order picks one, and can lose a stretch. In still air on the rows `*..@`, `....`, `....`, a crew bound for the bottom left goes through the fire, but with the rows upside down it gets to the top left safely. Choosing by the fire would change the minutes of saved plans.
-- **Should the margin apply before the retreat?** We say no, so a crew may go in, move between stretches, or clear grass all the way to safe ground with only a minute to spare, until its last cell. That shows as yellow, and passes.
-- **Is a plan still a member's once it's saved?** If someone else then changes or deletes the file, the member is only told when they next change their plan, and a deleted file is then written again. If they just quit, nothing is said or printed. We could check at quitting, but that would also warn someone who was only looking.
-- **May two crews have one name?** We allow it, and they're separate crews, though the debriefing then reads as if one were in two places.
+None.
 
 ## Rules that must always hold
 1. An unfinished stretch never stops the fire, and one that's finished in time always does.
@@ -22,14 +14,24 @@
 8. A plan with a gap, or a step into water or off the map, is refused.
 9. The colors, the sidebar and the debriefing agree with the verdict and its minutes.
 10. Judging a plan always ends.
+11. A wind change alters nothing before it comes. Up to and including its minute, the fire reaches the same cells at the same minutes as without that change.
+12. Whatever the wind changes, no plan brings the fire anywhere sooner than an empty plan would.
 
 ## Other rules
+- If the fire reaches any cell of a stretch before the whole stretch is done, all of it burns as if nobody had touched it.
+- The fire wins a tie. A stretch that's finished in the minute that the fire arrives is too late, and a crew that leaves a cell in that minute is caught, even with a margin of 0. A retreat with exactly the margin passes.
+- Besides the margin, a plan fails for a stretch that isn't finished in time, for one with no retreat to safe ground, and for a crew that meets the fire on its way in. Burnt land and houses are reported, but don't fail it.
+- Every stretch needs its own retreat, which is timed from the minute that the stretch is finished. A crew with more to do goes straight on to its next stretch, so its earlier retreats are escape routes that it doesn't use.
+- The margin doesn't apply before the retreat. A crew may go in, move between stretches, or clear grass all the way to safe ground with only a minute to spare, until its last cell. That shows as yellow, and passes.
 - The fire spreads to all eight neighbors, so it slips between two stretches, roads or creeks that touch only at a corner. Crews move only north, south, east and west, so one stretch has no such gap.
 - The fire arrives at a road, water or a finished stretch beside it, and stops. A crew there still needs its margin. Only safe ground is never reached.
 - A cell stays unsafe once the fire has arrived. Burnt ground isn't a refuge.
 - Each km/h of wind adds 10% to the fire's speed downwind and 5% at 45° to that. It adds 5% to its time upwind and 3% at 45° to that. A diagonal is 141 m, and each step is rounded up to a whole minute.
+- A crossing from a cell to a neighbor begins when the fire arrives in the cell, under the wind of that minute. If the wind changes while it has minutes left, those are multiplied by its whole minutes under the new wind, divided by its whole minutes under the old, and rounded up. That happens again at each change. A crossing that ends in the very minute of a change isn't affected.
 - The fire and all the crews start at minute 0. Crews all travel at the same speed, and can't cross water.
-- Of two ways in that are equally quick, a crew takes the one whose last step comes from the north, or else the east, south or west, and so on backward.
+- Members don't draw a crew's way in. It takes the quickest way over the ground, and doesn't steer around the fire, whatever the wind does.
+- Of two ways in that are equally quick, a crew takes the one whose last step comes from the north, or else the east, south or west, and so on backward. It does so even if that loses a stretch that the other way would keep.
+- Two crews may have one name, and are still separate crews.
 - Clearing a cell takes the crew's pace times the cell's work, but is never quicker than crossing it. A crew crosses a stretch's first cell on its way in, before it starts to clear it.
 - A crew that doesn't finish one stretch finishes none of its later ones. All of such a stretch is red.
 - A stretch's minutes to spare are counted from when all of it is finished. Yellow on a stretch or a way in is only a warning, since the margin is for retreats. A retreat starts in the last cell that takes any clearing, so any road at the end of a stretch needs the margin too, as does a stretch that's all road.
@@ -37,9 +39,12 @@
 - A stretch that ends on safe ground needs no retreat marked. An empty plan doesn't pass.
 - Stretches may overlap. A cell takes its full time whenever it's cleared, and is no quicker to cross afterward. A house in a finished stretch is saved.
 - If the crews and the stretches don't all fit beside the map, they share the room. The lists scroll to the selected stretch and its crew, and an arrow points to any rows that are out of sight.
+- The heading has a row for an exercise's wind changes, in time order. If they don't all fit, it gives the earliest and counts the rest. At 80 by 24, at least two fit above the whole practice map. In a replay, the heading has the wind of the minute shown, and only the changes after it.
+- The debriefing lists the wind changes. If there are any, and the plan isn't empty, it also judges the plan afresh with the starting wind throughout. It gives that verdict and what burns, and that wording of each stretch where it differs. The lines under the map don't.
 - A new stretch goes to the crew that has the fewest. Undo puts back the plan, but not which stretch was selected.
 - A replay shows crews where the plan would have them, even after the fire has beaten them. Of several in one cell, it shows the last.
 - When the fire cuts off a way in, the debriefing names the cell where the crew would be latest, which may not be the first where it meets the fire.
 - A plan's file holds its own copy of the map, and a different `--map` is refused, even if only its comments or line endings differ. A new plan has no file until it changes. What's half drawn is saved too, but what could be undone isn't.
 - If a change can't be saved, as when someone else has changed the file, the screen says so and the save is tried again. If it still fails at the end, the plan is printed and the exit code is 1.
-- A map's wind is 0 to 400 km/h, its margin 0 to 1440 minutes, and a crew's pace 1 to 1440 minutes a cell. Lines that start with `#` before `map:` are comments.
+- If someone else changes or deletes the file after a member's last save, the member is only told when they next change their plan, and a deleted file is then written again. If they just quit, nothing is said or printed.
+- A map's wind is 0 to 400 km/h, its margin 0 to 1440 minutes, and a crew's pace 1 to 1440 minutes a cell. A wind change is at minute 1 to 1440, and no two share a minute. Lines that start with `#` before `map:` are comments.
