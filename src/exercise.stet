@@ -1,4 +1,4 @@
-// What the instructor sets: the map, the wind, the crews and the margin.
+// What the instructor sets: the map, the wind and its changes, the crews and the margin.
 import ./grid { Cell, Direction }
 
 // `burn_minutes` is how long the fire takes to cross a cell in still air, or none if it can't.
@@ -22,12 +22,22 @@ pub type WindSpeed = Int where 0 <= it <= 400  // km/h
 
 pub data Wind { from: Direction, speed: WindSpeed }
 
+pub type ChangeMinute = Int where 1 <= it <= 1440
+
+// The wind from this minute until the next change.
+pub data WindChange { minute: ChangeMinute, wind: Wind }
+
+pub type WindChanges = List<WindChange>
+  where every i in 1..it.size { it[i - 1].minute < it[i].minute }
+
 // `pace` is how long the crew takes to clear a cell of grass.
 pub data Crew { name: Text, pace: Pace }
 
 pub data Exercise {
   name: Text,
+  // The wind at minute 0.
   wind: Wind,
+  changes: WindChanges = [],
   margin: Margin,
   crews: List<Crew>,
   rows: List<List<Terrain>>,

@@ -1,5 +1,7 @@
 // Reads the text file in which an instructor sets an exercise. maps/wombat-flat.txt is an example.
-import ./exercise { Crew, Exercise, Margin, Pace, Terrain, Wind, WindSpeed }
+import ./exercise {
+  ChangeMinute, Crew, Exercise, Margin, Pace, Terrain, Wind, WindChange, WindSpeed,
+}
 import ./grid { Cell, Direction }
 
 pub const practice_map: Str = embed "../maps/wombat-flat.txt"
@@ -13,6 +15,7 @@ const staging_symbol: Char = '@'
 type Draft {
   name: Text? = none,
   wind: Wind? = none,
+  changes: List<WindChange> = [],
   margin: Margin? = none,
   crews: List<Crew> = [],
   is_in_map: Bool = false,
@@ -35,6 +38,7 @@ pub fn parse(text: Str) -> Exercise {
   Exercise {
     name: draft.name else fail bad("there's no `name:` line"),
     wind: draft.wind else fail bad("there's no `wind:` line"),
+    changes: draft.changes.sorted_by(change => change.minute),
     margin: draft.margin else fail bad("there's no `margin:` line"),
     crews: draft.crews,
     rows: draft.rows,
@@ -56,22 +60,41 @@ fn Draft.read_setting(edit self, line: Str) {
   value = rest.trim()
   match key {
     "name" => set_once<Text>(edit @name, value, key)
-    "wind" => set_once(edit @wind, parse_wind(value) else fail bad(wind_help), key)
+    "wind" => set_once(edit @wind, parse_wind(value.words().list()) else fail bad(wind_help), key)
+    "change" => @add_change(parse_change(value) else fail bad(change_help))
     "margin" => set_once(edit @margin, parse_margin(value) else fail bad(margin_help), key)
     "crew" => @crews.push(parse_crew(value) else fail bad(crew_help))
     "map" if value.is_empty() => @is_in_map = true
-    else => fail bad("expected `name:`, `wind:`, `margin:`, `crew:`, or `map:` by itself")
+    else =>
+      fail bad("expected `name:`, `wind:`, `change:`, `margin:`, `crew:`, or `map:` by itself")
   }
 }
 
 const wind_help = "expected where the wind comes from and 0 to 400 km/h, as in `wind: NW 25`"
 
-fn parse_wind(text: Str) -> Wind? {
-  [point, speed] = text.words().list() else return none
+fn parse_wind(words: [Str]) -> Wind? {
+  [point, speed] = words else return none
   Wind {
     from: try Direction.all.first_where(direction => direction.label.equals_no_case_ascii(point)),
     speed: try WindSpeed.of(try speed.to_int()),
   }
+}
+
+const change_help =
+  "expected a minute from 1 to 1440 and a wind of 0 to 400 km/h, as in `change: 25 SW 45`"
+
+fn parse_change(text: Str) -> WindChange? {
+  words = text.words().list()
+  minute = try ChangeMinute.of(try (try words.first()).to_int())
+  WindChange { minute, wind: try parse_wind(words[1..]) }
+}
+
+fn Draft.add_change(edit self, change: WindChange) {
+  if @changes.any(other => other.minute == change.minute) {
+    fail bad("there's already a change at minute {change.minute}")
+  }
+
+  @changes.push(change)
 }
 
 const margin_help = "expected 0 to 1440 minutes, as in `margin: 10`"

@@ -38,6 +38,29 @@ test "a mistake is reported with its line" {
   expect complaint(small.replace("~", "")) == "line 7: this row has 2 cells, but the first has 3"
 }
 
+test "wind changes may be anywhere among the settings, and are put in time order" {
+  text = "change: 1440 E 400\n" + small.replace("map:", "change: 25\tN  10\nchange: 1 sw 0\nmap:")
+  expect parse(text) == Exercise {
+    ..parse(small),
+    changes: [
+      WindChange { minute: 1, wind: Wind { from: :south_west, speed: 0 } },
+      WindChange { minute: 25, wind: Wind { from: :north, speed: 10 } },
+      WindChange { minute: 1440, wind: Wind { from: :east, speed: 400 } },
+    ],
+  }
+}
+
+test "a bad wind change is reported with its line" {
+  change = each("0 SW 45", "1441 SW 45", "25 SW 401", "25 SSW 45", "SW 45", "25", "", "25 SW 45 5")
+  expect complaint(small.replace("map:", "change: {change}\nmap:")) == "line 5: {change_help}"
+}
+
+test "a second wind change for one minute is refused, even if it's the same" {
+  second = each("25 N 10", "25 SW 45", "025 N 10")
+  expect complaint("change: 25 SW 45\nchange: 30 S 5\nchange: {second}\n" + small)
+    == "line 3: there's already a change at minute 25"
+}
+
 test "nothing that's left out gets a default" {
   key = each("name", "wind", "margin", "crew")
   expect complaint(small.replace(key, "#")) == "there's no `{key}:` line"

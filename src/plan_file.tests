@@ -189,6 +189,18 @@ test "a map that's missing or wrong is refused" with scenarios {
   })
 }
 
+test "a map with a bad wind change is refused, and no plan is written" with scenarios {
+  with_machine(() => {
+    write_file("bad.txt", "change: 25 SW 45\nchange: 25 N 10\n" + fixtures.map_text("*.@"))
+    expect run_command("plan.json --map bad.txt") == CommandResult {
+      exit_code: 1,
+      stderr: "firebreak: the map isn't valid: line 2: there's already a change at minute 25\n",
+    }
+
+    expect read_file("plan.json") is none
+  })
+}
+
 test "--report prints the debriefing of a saved plan" with scenarios {
   with_machine(() => {
     expect run_command("plan.json --report").stderr.contains("there's no saved plan")
