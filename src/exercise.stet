@@ -55,6 +55,16 @@ pub fn Exercise.terrain(self, cell: Cell) -> Terrain? { terrain_at(@rows, cell) 
 
 fn terrain_at(rows: [List<Terrain>], cell: Cell) -> Terrain? { (try rows.get(cell.y)).get(cell.x) }
 
+// How many of the wind changes have come by this minute.
+pub fn Exercise.changes_by(self, minute: Int) -> Size {
+  @changes.partition_point(change => change.minute <= minute)
+}
+
+// The wind once this many of its changes have come.
+pub fn Exercise.wind_after(self, count: Size) -> Wind {
+  if count == 0 { @wind } else { @changes[count - 1].wind }
+}
+
 pub fn Exercise.conditions(self) -> Text {
   "Wind from {@wind.from.label} {@wind.speed} km/h, margin {@margin} min"
 }

@@ -22,6 +22,20 @@ pub fn crossing_minutes(still_air: Pace, wind: Wind, direction: Direction) -> St
   (still_air * meters * (100 + wind.speed * drag)).ceil_div(100 * (100 + wind.speed * boost))
 }
 
+// The minutes for a crossing that begins at `start`. Each change on the way scales what's left.
+fn minutes_from(drill: Exercise, still_air: Pace, direction: Direction, start: Int) -> StepMinutes {
+  past = drill.changes_by(start)
+  var whole = crossing_minutes(still_air, drill.wind_after(past), direction), end = start + whole
+  for change in drill.changes[past..] {
+    if end <= change.minute { break }
+    new_whole = crossing_minutes(still_air, change.wind, direction)
+    end = change.minute + ((end - change.minute) * new_whole).ceil_div(whole)
+    whole = new_whole
+  }
+
+  end - start
+}
+
 // The fire arrives at the edge of a road, a creek or a firebreak, which is no place for a crew to
 // be, and goes no further. It never arrives at safe ground.
 fn step_minutes(
@@ -29,10 +43,11 @@ fn step_minutes(
   firebreaks: Set<Cell>,
   from: Cell,
   direction: Direction,
+  start: Int,
 ) -> StepMinutes? {
   still_air = try (try drill.terrain(from)).burn_minutes
   if firebreaks.has(from) or drill.terrain(from.step(direction)) == :safe { return none }
-  crossing_minutes(still_air, drill.wind, direction)
+  minutes_from(drill, still_air, direction, start)
 }
 
 // The minutes that the fire takes to cross a cell in still air, or none if the cell doesn't burn.
@@ -46,7 +61,7 @@ pub spec fn is_never_held_up(drill: Exercise, firebreaks: Set<Cell>, arrivals: A
     every way: Direction {
       if fuel(drill, firebreaks, cell) is some(still_air)
           and drill.terrain(cell.step(way)) != :safe {
-        flood.passes_on(arrivals, cell, way, minute + crossing_minutes(still_air, drill.wind, way))
+        flood.passes_on(arrivals, cell, way, minute + minutes_from(drill, still_air, way, minute))
       }
     }
   }
@@ -59,7 +74,7 @@ pub spec fn never_jumps(drill: Exercise, firebreaks: Set<Cell>, arrivals: Arriva
       any way: Direction {
         flood.leads_to(cell, way, to)
           and fuel(drill, firebreaks, cell) is some(still_air)
-          and before + crossing_minutes(still_air, drill.wind, way) <= minute
+          and before + minutes_from(drill, still_air, way, before) <= minute
       }
     }
   }
@@ -82,6 +97,6 @@ pub fn spread(drill: Exercise, firebreaks: Set<Cell>) -> Arrivals uses nothing {
   flood.earliest(
     drill.ignition,
     goal: none,
-    (from, direction) => step_minutes(drill, firebreaks, from, direction),
+    (from, direction, start) => step_minutes(drill, firebreaks, from, direction, start),
   )
 }

@@ -1,4 +1,4 @@
-import ./fixtures { at, drill_on }
+import ./fixtures { at, drill_on, lane }
 import ./model
 
 fn first_row(rows: Str, wind: Str = "N 0", firebreaks: [Cell] = []) -> List<Int?> {
@@ -33,9 +33,44 @@ test "the fire slips between cells that touch only at a corner" {
 }
 
 test "in any wind, each step takes as long as in the model" (wind: Wind) {
-  drill = Exercise { ..drill_on("*@"), wind }
   for still_air in [8, 12, 18, 30] {
     expect Direction.all.map(way => crossing_minutes(still_air, wind, way))
-      == Direction.all.map(way => model.crossing(drill, still_air, way.dx, way.dy))
+      == Direction.all.map(way => model.crossing(wind, still_air, way.dx, way.dy))
   }
+}
+
+fn along_lane(changes: Str) -> List<Int> {
+  arrivals = spread(lane(changes), Set())
+  List.filled_by(4, x => arrivals[at(x + 1, 0)])
+}
+
+test "a change scales what's left of a crossing" {
+  expect along_lane("") == [4, 10, 16, 22]
+  expect along_lane("change: 7 E 20") == [4, 19, 43, 67]
+}
+
+test "each change in a crossing scales it again, and rounds up" {
+  expect along_lane("change: 9 W 30\nchange: 7 E 20") == [4, 11, 14, 17]
+}
+
+test "a change spares a crossing that ends in its minute, and sets the pace of the next" {
+  expect along_lane("change: 10 E 20") == [4, 10, 34, 58]
+}
+
+test "a change to the same wind, or after the fire, does nothing" {
+  expect along_lane(each("change: 7 W 10", "change: 1440 E 400")) == [4, 10, 16, 22]
+}
+
+test "the fire matches the model's in winds of any strength, however close the changes" (
+  seed: u64,
+  gusts: [(u8, Wind); 12],
+) {
+  var minute = 0
+  changes = gusts.map(((gap, wind)) => {
+    minute += 1 + Int(gap) % 4
+    exercise.WindChange { minute, wind }
+  })
+
+  drill = Exercise { ..fixtures.random_plan(seed).0, changes }
+  expect spread(drill, Set()) == model.night(drill, []).arrivals
 }

@@ -1,6 +1,6 @@
 // Small exercises for the other modules' tests.
 import random
-import ./exercise { Exercise }
+import ./exercise { Exercise, Wind, WindChange }
 import ./grid { Cell }
 import ./map_file
 import ./plan { Stretch }
@@ -16,6 +16,11 @@ pub fn map_text(rows: Str, wind: Str = "N 0", margin: Int = 10) -> Text {
 
 pub fn drill_on(rows: Str, wind: Str = "N 0", margin: Int = 10) -> Exercise {
   map_file.parse(map_text(rows, wind, margin))
+}
+
+// A one-row map. `changes` are settings, such as "change: 7 E 20".
+pub fn lane(changes: Str, wind: Str = "W 10") -> Exercise {
+  map_file.parse("name: Lane\nwind: {wind}\n{changes}\nmargin: 5\ncrew: Grader, 2\nmap:\n*...=@")
 }
 
 // The cells that steps such as "NNE" lead through.
@@ -61,7 +66,7 @@ pub fn random_plan(seed: u64) -> (Exercise, List<Stretch>) {
     stretches.push(stretch)
   }
 
-  (drill, stretches)
+  (with_random_changes(drill, edit rng), stretches)
 }
 
 // An 8 by 5 paddock inside a road, which has up to two gaps. Unlike `random_plan`'s, this fire is
@@ -102,7 +107,20 @@ pub fn fenced_plan(seed: u64) -> (Exercise, List<Stretch>) {
     stretches.push(stretch)
   }
 
-  (drill, stretches)
+  (with_random_changes(drill, edit rng), stretches)
+}
+
+// Half the time there are none. The rest come early enough to matter, often several to a crossing.
+fn with_random_changes(drill: Exercise, edit rng: random.Rng) -> Exercise {
+  if rng.below(2) == 0 { return drill }
+  var minute = 0, changes = List<WindChange>()
+  for _ in 0..=rng.below(6) {
+    minute += 1 + rng.below(15)
+    wind = Wind { from: grid.Direction.all[rng.below(8)], speed: rng.below(60) }
+    changes.push(WindChange { minute, wind })
+  }
+
+  Exercise { ..drill, changes }
 }
 
 // Stops early on safe ground.

@@ -34,10 +34,10 @@ pub spec fn has_tried(
   cell: Cell,
   minute: Int,
   count: Int,
-  step_minutes: fn(Cell, Direction) -> StepMinutes?,
+  step_minutes: fn(Cell, Direction, Int) -> StepMinutes?,
 ) -> Bool {
   every way: Direction {
-    if Int(way) < count and step_minutes(cell, way) is some(delay) {
+    if Int(way) < count and step_minutes(cell, way, minute) is some(delay) {
       passes_on(arrivals, cell, way, minute + delay)
     }
   }
@@ -47,14 +47,14 @@ pub spec fn has_tried(
 pub spec fn comes_from(
   arrivals: Arrivals,
   start: Cell,
-  step_minutes: fn(Cell, Direction) -> StepMinutes?,
+  step_minutes: fn(Cell, Direction, Int) -> StepMinutes?,
 ) -> Bool {
   arrivals.get(start) == 0 and every to, minute in arrivals {
     to == start
       or (minute > 0 and any cell, before in arrivals {
         any way: Direction {
           leads_to(cell, way, to)
-            and step_minutes(cell, way) is some(delay)
+            and step_minutes(cell, way, before) is some(delay)
             and before + delay <= minute
         }
       })
@@ -66,12 +66,13 @@ pub spec fn is_beyond(arrivals: Arrivals, goal: Cell?, minute: Int) -> Bool {
   goal is some(cell) and arrivals.get(cell) is some(reached) and reached <= minute
 }
 
-// `step_minutes` says how long it takes to get from a cell to its neighbor, or none if it can't.
-// With a `goal`, the search stops there, and the minutes for cells beyond it may be too late.
+// `step_minutes` says how long it takes to get from a cell to its neighbor, starting at a given
+// minute, or none if it can't. With a `goal`, the search stops there, and the minutes for cells
+// beyond it may be too late.
 pub fn earliest(
   start: Cell,
   goal: Cell?,
-  step_minutes: fn(Cell, Direction) -> StepMinutes?,
+  step_minutes: fn(Cell, Direction, Int) -> StepMinutes?,
 ) -> Arrivals {
   claim terminates
   claim comes_from(result, start, step_minutes)
@@ -108,7 +109,7 @@ fn step_from(
   from: Reached,
   edit arrivals: Arrivals,
   edit front: Heap<Reached>,
-  step_minutes: fn(Cell, Direction) -> StepMinutes?,
+  step_minutes: fn(Cell, Direction, Int) -> StepMinutes?,
 ) {
   proved require arrivals.get(from.cell) == from.minute and from.minute >= 0
   proved require is_heap(front.items(), is_sooner)
@@ -135,7 +136,7 @@ fn step_from(
       if comes_from(old arrivals, start, step_minutes) { comes_from(arrivals, start, step_minutes) }
     }
 
-    minutes = step_minutes(from.cell, direction) else continue
+    minutes = step_minutes(from.cell, direction, from.minute) else continue
     next = Reached { cell: from.cell.step(direction), minute: from.minute + minutes }
     if arrivals.get(next.cell) is some(known) and known <= next.minute { continue }
     arrivals[next.cell] = next.minute
@@ -151,7 +152,7 @@ pub spec fn is_no_later(before: Arrivals, after: Arrivals) -> Bool {
 proof fn stays_tried(
   before: Arrivals,
   after: Arrivals,
-  step_minutes: fn(Cell, Direction) -> StepMinutes?,
+  step_minutes: fn(Cell, Direction, Int) -> StepMinutes?,
 ) {
   require is_no_later(before, after)
 

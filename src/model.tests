@@ -1,6 +1,6 @@
 // A slow, plain version of the rules, for other tests to compare with. It has its own copy of every
 // figure and calls none of the program's code, so that one slip can't change both.
-import ./exercise { Exercise, Terrain }
+import ./exercise { Exercise, Terrain, Wind }
 import ./fixtures { at }
 import ./flood { Arrivals }
 import ./grid { Cell }
@@ -96,16 +96,25 @@ pub fn trail(drill: Exercise, all_jobs: [Job], crew: Size) -> List<Cell> {
   visits.flat_map(visit => List.filled(visit.until - visit.from, visit.cell))
 }
 
-pub fn crossing(drill: Exercise, still_air: Int, dx: Int, dy: Int) -> Int {
-  from = drill.wind.from
+pub fn crossing(wind: Wind, still_air: Int, dx: Int, dy: Int) -> Int {
+  from = wind.from
   lengths = F64((dx * dx + dy * dy) * (from.dx * from.dx + from.dy * from.dy)).sqrt()
   downwind = F64(0 - dx * from.dx - dy * from.dy) / lengths
   faster = if downwind > 0.9 { 10 } else if downwind > 0.1 { 5 } else { 0 }
   slower = if downwind < -0.9 { 5 } else if downwind < -0.1 { 3 } else { 0 }
-  distance = still_air * (if dx * dy == 0 { 100 } else { 141 }) * (100 + slower * drill.wind.speed)
+  distance = still_air * (if dx * dy == 0 { 100 } else { 141 }) * (100 + slower * wind.speed)
   var minutes = 1
-  while minutes * 100 * (100 + faster * drill.wind.speed) < distance { minutes += 1 }
+  while minutes * 100 * (100 + faster * wind.speed) < distance { minutes += 1 }
   minutes
+}
+
+// The fire on its way to a neighbor, with the minutes that it has left.
+data Spark { to: Cell, left: Int, still_air: Int, dx: Int, dy: Int }
+
+fn Spark.turn(edit self, old_wind: Wind, new_wind: Wind) {
+  product = @left * crossing(new_wind, @still_air, @dx, @dy)
+  divisor = crossing(old_wind, @still_air, @dx, @dy)
+  @left = product / divisor + if product % divisor == 0 { 0 } else { 1 }
 }
 
 // `finished` has an item for each job.
@@ -122,10 +131,17 @@ pub fn night(drill: Exercise, stretches: [Stretch]) -> Night {
   all_jobs = jobs(drill, stretches)
   var arrivals = Map<Cell, Int>(), cleared = Set<Cell>(), withdrawn = Set<Size>()
   var finished = List.filled(all_jobs.size, false)
-  var sparks: List<(Cell, Int)> = [(drill.ignition, 0)]
-  var now = 0, burnt = List<Cell>()
+  var sparks: List<Spark> = [Spark { to: drill.ignition, left: 0, still_air: 0, dx: 0, dy: 0 }]
+  var now = 0, wind = drill.wind, burnt = List<Cell>()
   while not sparks.is_empty() or all_jobs.any(job => job.finish >= now) {
-    for (cell, _) in sparks.filter(spark => spark.1 == now) {
+    reached = sparks.filter(spark => spark.left == 0).map(spark => spark.to)
+    sparks.retain(spark => spark.left > 0)
+    if drill.changes.first_where(each => each.minute == now) is some(change) {
+      for edit spark in sparks { spark.turn(wind, change.wind) }
+      wind = change.wind
+    }
+
+    for cell in reached {
       terrain = ground(drill, cell)
       if arrivals.has(cell) or terrain == :safe { continue }
       arrivals[cell] = now
@@ -135,7 +151,8 @@ pub fn night(drill: Exercise, stretches: [Stretch]) -> Night {
       for dx in -1..=1 {
         for dy in -1..=1 {
           if dx == 0 and dy == 0 { continue }
-          sparks.push((at(cell.x + dx, cell.y + dy), now + crossing(drill, still_air, dx, dy)))
+          left = crossing(wind, still_air, dx, dy)
+          sparks.push(Spark { to: at(cell.x + dx, cell.y + dy), left, still_air, dx, dy })
         }
       }
     }
@@ -151,7 +168,7 @@ pub fn night(drill: Exercise, stretches: [Stretch]) -> Night {
       }
     }
 
-    sparks.retain(spark => spark.1 > now)
+    for edit spark in sparks { spark.left -= 1 }
     now += 1
   }
 

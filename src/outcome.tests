@@ -74,3 +74,38 @@ test "the random plans often both turn the fire and lose a stretch" {
 
   expect mixed >= 20
 }
+
+test "a wind change alters no timetable, and nothing of the fire until after its minute" (
+  seed: u64,
+) {
+  (drill, stretches) = each(random_plan(seed), fenced_plan(seed))
+  played = play(drill, stretches)
+  for change in drill.changes {
+    others = drill.changes.filter(other => other != change)
+    without = play(Exercise { ..drill, changes: others }, stretches)
+    expect without.jobs == played.jobs
+    expect so_far(without.arrivals, change.minute) == so_far(played.arrivals, change.minute)
+  }
+}
+
+fn so_far(take arrivals: Arrivals, until: Int) -> Arrivals {
+  arrivals.retain((_, minute) => minute <= until)
+  arrivals
+}
+
+test "no plan brings the fire anywhere sooner than an empty plan" (seed: u64) {
+  (drill, stretches) = each(random_plan(seed), fenced_plan(seed))
+  unopposed = play(drill, []).arrivals
+  expect play(drill, stretches).arrivals.all((cell, minute) => unopposed[cell] <= minute)
+}
+
+test "the random wind changes often decide whether a stretch is finished" {
+  var decided = 0
+  for seed in 0..200 {
+    (drill, stretches) = random_plan(u64(seed))
+    steady = Exercise { ..drill, changes: [] }
+    if play(drill, stretches).holds != play(steady, stretches).holds { decided += 1 }
+  }
+
+  expect decided >= 10
+}
