@@ -31,3 +31,12 @@ pub fn Board.new(take drill: Exercise, take stretches: List<Stretch>) -> Board {
   judged = verdict.judge(drill, stretches)
   Board { drill, stretches, judged }
 }
+
+// The same plan, judged afresh with the starting wind throughout.
+pub fn Board.without_changes(self) -> Board {
+  claim result.drill == Exercise { ..@drill, changes: [] } and result.stretches == @stretches
+
+  Board.new(Exercise { ..@drill, changes: [] }, @stretches) catch _ {
+    panic("the wind has no part in a plan's flaws")
+  }
+}

@@ -22,11 +22,16 @@ fn losses(damage: verdict.Damage) -> Text {
 
 pub fn stretch_text(shown: Board, index: Size) -> Text {
   name = "{plan.letter(index)} ({shown.drill.crews[shown.stretches[index].crew].name})"
+  "{name} {fate_text(shown, index)}"
+}
+
+// What becomes of a stretch, from "is" onward.
+fn fate_text(shown: Board, index: Size) -> Text {
   if shown.judged.problems[index] == :unfinished {
-    return "{name} is never finished: {why_unfinished(shown, index)}."
+    return "is never finished: {why_unfinished(shown, index)}."
   }
 
-  "{name} {work_text(shown, index)}. {retreat_text(shown, index)}."
+  "{work_text(shown, index)}. {retreat_text(shown, index)}."
 }
 
 fn why_unfinished(shown: Board, index: Size) -> Text {
@@ -67,11 +72,27 @@ fn retreat_text(shown: Board, index: Size) -> Text {
 
 // The whole debriefing, to read on the screen or to print.
 pub fn report(shown: Board) -> Text {
+  var opening = "{shown.drill.name}: {headline(shown)}\n{shown.drill.conditions()}."
+  for change in shown.drill.changes {
+    opening.add("\nAt minute {change.minute} the wind changes to {change.wind.label()} km/h.")
+  }
+
   unopposed = verdict.damage(shown.drill, outcome.play(shown.drill, []))
-  var paragraphs: List<Text> = [
-    "{shown.drill.name}: {headline(shown)}\n{shown.drill.conditions()}.",
-    "{damage_text(shown)}\nWith no plan it burns {losses(unopposed)}.",
-  ]
-  for index in 0..shown.stretches.size { paragraphs.push(stretch_text(shown, index)) }
-  paragraphs.join("\n\n")
+  var burnt = "{damage_text(shown)}\nWith no plan it burns {losses(unopposed)}."
+  var stretches = List.filled_by(shown.stretches.size, index => stretch_text(shown, index))
+  if not shown.drill.changes.is_empty() and not shown.stretches.is_empty() {
+    steady = shown.without_changes()
+    burnt.add("\nWith no wind change {summary(steady)}.")
+    for index, edit paragraph in stretches {
+      words = fate_text(steady, index)
+      if words != fate_text(shown, index) { paragraph.add("\nWith no wind change it {words}") }
+    }
+  }
+
+  ([opening, burnt] + stretches).join("\n\n")
+}
+
+fn summary(shown: Board) -> Text {
+  damage = verdict.damage(shown.drill, shown.judged.played)
+  "the plan {if shown.judged.passes { "passes" } else { "fails" }}, and the fire burns {losses(damage)}"
 }

@@ -1,4 +1,5 @@
-import ./fixtures { at, drawn, drill_on, fenced_plan, random_plan }
+import ./exercise { Exercise }
+import ./fixtures { at, drawn, drill_on, fenced_plan, lane, random_plan }
 import ./grid { Cell }
 import ./model { Night }
 
@@ -38,12 +39,9 @@ fn tightest(night: Night, visits: [timetable.Visit], done_at: Int? = none) -> Ce
 
 fn place(cell: Cell) -> Text { "{cell.x + 1},{cell.y + 1}" }
 
-fn expected_paragraph(night: Night, index: Size) -> Text {
+fn expected_words(night: Night, index: Size) -> Text {
   job = night.jobs[index]
-  name = "{"ABCDE"[index..index + 1]} ({["Quick", "Slow"][job.crew]})"
-  if not night.finished[index] {
-    return "{name} is never finished: {expected_reason(night, index)}."
-  }
+  if not night.finished[index] { return "is never finished: {expected_reason(night, index)}." }
 
   work = match night.spare(job.work, job.finish) {
     some(minutes) => "with {minutes} min to spare"
@@ -59,7 +57,7 @@ fn expected_paragraph(night: Night, index: Size) -> Text {
     "The fire never reaches its retreat"
   }
 
-  "{name} is cleared from minute {job.start} to {job.finish}, {work}. {retreat}."
+  "is cleared from minute {job.start} to {job.finish}, {work}. {retreat}."
 }
 
 fn expected_reason(night: Night, index: Size) -> Text {
@@ -92,12 +90,32 @@ test "the whole debriefing matches the model's night" (seed: u64) {
   var lines: List<Text> = [
     "Test: {result}",
     "Wind from {drill.wind.from.label} {drill.wind.speed} km/h, margin {drill.margin} min.",
+  ]
+  for change in drill.changes {
+    wind = "{change.wind.from.label} {change.wind.speed} km/h"
+    lines.push("At minute {change.minute} the wind changes to {wind}.")
+  }
+
+  lines += [
     "",
     "Burnt: {expected_losses(night)}.",
     if night.is_contained() { "The fire is contained." } else { "The fire runs off the map." },
     "With no plan it burns {expected_losses(model.night(drill, []))}.",
   ]
-  for index in 0..stretches.size { lines += ["", expected_paragraph(night, index)] }
+  steady = model.night(Exercise { ..drill, changes: [] }, stretches)
+  if drill.changes.size > 0 and stretches.size > 0 {
+    ending = if steady.passes() { "passes" } else { "fails" }
+    lines.push(
+      "With no wind change the plan {ending}, and the fire burns {expected_losses(steady)}."
+    )
+  }
+
+  for index, stretch in stretches {
+    (words, steady_words) = (expected_words(night, index), expected_words(steady, index))
+    lines += ["", "{"ABCDE"[index..index + 1]} ({["Quick", "Slow"][stretch.crew]}) {words}"]
+    if steady_words != words { lines.push("With no wind change it {steady_words}") }
+  }
+
   expect report(Board.new(drill, stretches)) == lines.join("\n")
 }
 
@@ -122,7 +140,53 @@ test "the fenced plans often get each thing that a debriefing can say" {
     "doesn't finish",
     "cuts off the way in",
     "it needs until",
+    "change the plan passes",
+    "change the plan fails",
+    "change it is cleared",
+    "change it is never finished",
   ] {
     expect reports.count(text => text.contains(words)) >= 5
   }
+}
+
+// The grader clears 4,1, and retreats along the road.
+fn lane_report(drill: Exercise) -> Text { report(Board.new(drill, [drawn(0, at(3, 0), "", "EE")])) }
+
+test "the debriefing shows that a change took the margin" {
+  expect lane_report(lane("change: 4 W 50")).lines() == [
+    "Lane: PLAN FAILS",
+    "Wind from W 10 km/h, margin 5 min.",
+    "At minute 4 the wind changes to W 50 km/h.",
+    "",
+    "Burnt: 3 ha, 0 houses.",
+    "The fire runs off the map.",
+    "With no plan it burns 4 ha, 0 houses.",
+    "With no wind change the plan passes, and the fire burns 3 ha, 0 houses.",
+    "",
+    "A (Grader) is cleared from minute 3 to 5, with 3 min to spare. Its retreat has 3 min to spare at 4,1, which lacks the margin.",
+    "With no wind change it is cleared from minute 3 to 5, with 11 min to spare. Its retreat has 11 min to spare at 4,1.",
+  ]
+}
+
+test "the debriefing shows that a change saved the plan" {
+  lines = lane_report(lane("change: 2 E 20", wind: "W 50")).lines()
+  expect lines[0] == "Lane: PLAN PASSES"
+  expect lines[7..] == [
+    "With no wind change the plan fails, and the fire burns 3 ha, 0 houses.",
+    "",
+    "A (Grader) is cleared from minute 3 to 5, with 45 min to spare. Its retreat has 45 min to spare at 4,1.",
+    "With no wind change it is cleared from minute 3 to 5, with 1 min to spare. Its retreat has 1 min to spare at 4,1, which lacks the margin.",
+  ]
+}
+
+test "a change that does nothing gets the plan's line, and no stretch's" {
+  expect lane_report(lane("change: 7 W 10")).lines().filter(line => line.contains("no wind change"))
+    == ["With no wind change the plan passes, and the fire burns 3 ha, 0 houses."]
+}
+
+test "an empty plan's debriefing lists the changes in time order, and compares nothing" {
+  text = report(Board.new(lane("change: 9 W 30\nchange: 7 E 20"), []))
+  expect text.lines()[2..4]
+    == ["At minute 7 the wind changes to E 20 km/h.", "At minute 9 the wind changes to W 30 km/h."]
+  expect not text.contains("With no wind change")
 }

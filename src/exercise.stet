@@ -22,6 +22,8 @@ pub type WindSpeed = Int where 0 <= it <= 400  // km/h
 
 pub data Wind { from: Direction, speed: WindSpeed }
 
+pub fn Wind.label(self) -> Text { "{@from.label} {@speed}" }
+
 pub type ChangeMinute = Int where 1 <= it <= 1440
 
 // The wind from this minute until the next change.
@@ -65,6 +67,4 @@ pub fn Exercise.wind_after(self, count: Size) -> Wind {
   if count == 0 { @wind } else { @changes[count - 1].wind }
 }
 
-pub fn Exercise.conditions(self) -> Text {
-  "Wind from {@wind.from.label} {@wind.speed} km/h, margin {@margin} min"
-}
+pub fn Exercise.conditions(self) -> Text { "Wind from {@wind.label()} km/h, margin {@margin} min" }

@@ -220,6 +220,35 @@ test "--report prints the debriefing of a saved plan" with scenarios {
   })
 }
 
+test "a saved plan keeps the change that turns its flank into the head" with scenarios {
+  tractor = "k 2{"k".repeat(6)} {"j".repeat(7)}"
+  grader = "{"k".repeat(8)} 1kkkk{"h".repeat(8)} k{"l".repeat(14)}"
+  with_machine(() => {
+    write_file("map.txt", map_file.practice_map.replace("map:", "change: 25 SW 45\nmap:"))
+    process = start_showing("plan.json --map map.txt", "NO PLAN YET")
+    press(process, tractor + grader, "B (Grader) is never finished")
+    expect not screen_of(process).contains("With no wind change")
+    press(process, "d", "With no wind change it is cleared from minute 16 to 42")
+    expect quit(process) == 0
+    write_file("map.txt", map_file.practice_map)
+    expect run_command("plan.json --report").stdout.lines() == [
+      "Wombat Flat: PLAN FAILS",
+      "Wind from W 20 km/h, margin 10 min.",
+      "At minute 25 the wind changes to SW 45 km/h.",
+      "",
+      "Burnt: 396 ha, 3 houses.",
+      "The fire runs off the map.",
+      "With no plan it burns 403 ha, 3 houses.",
+      "With no wind change the plan passes, and the fire burns 141 ha, 0 houses.",
+      "",
+      "A (Tractor) is cleared from minute 2 to 23, with 26 min to spare. Its retreat has 26 min to spare at 18,9.",
+      "",
+      "B (Grader) is never finished: it needs until minute 42, and the fire is at 15,4 by minute 38.",
+      "With no wind change it is cleared from minute 16 to 42, with 4 min to spare. Its retreat has 50 min to spare at 10,4.",
+    ]
+  })
+}
+
 test "a plan gives the same arrival minutes after it's saved and read back" (seed: u64) {
   (drill, stretches) = fixtures.random_plan(seed)
   file = PlanFile { map: "", stored: none, own_contents: [] }
