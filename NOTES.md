@@ -39,7 +39,7 @@ None.
 - A stretch that ends on safe ground needs no retreat marked. An empty plan doesn't pass.
 - Stretches may overlap. A cell takes its full time whenever it's cleared, and is no quicker to cross afterward. A house in a finished stretch is saved.
 - If the crews and the stretches don't all fit beside the map, they share the room. The lists scroll to the selected stretch and its crew, and an arrow points to any rows that are out of sight.
-- The heading has a row for an exercise's wind changes, in time order. If they don't all fit, it gives the earliest and counts the rest. At 80 by 24, at least two fit above the whole practice map. In a replay, the heading has the wind of the minute shown, and only the changes after it.
+- The heading has a row for an exercise's wind changes, in time order. If they don't all fit, it gives the earliest and counts the rest. At 80 by 24, at least two fit above the whole practice map, though a warning that the plan isn't saved then makes the map scroll. In a replay, the heading has the wind of the minute shown, and only the changes after it.
 - The debriefing lists the wind changes. If there are any, and the plan isn't empty, it also judges the plan afresh with the starting wind throughout. It gives that verdict and what burns, and that wording of each stretch where it differs. The lines under the map don't.
 - A new stretch goes to the crew that has the fewest. Undo puts back the plan, but not which stretch was selected.
 - A replay shows crews where the plan would have them, even after the fire has beaten them. Of several in one cell, it shows the last.

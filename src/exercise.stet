@@ -67,4 +67,6 @@ pub fn Exercise.wind_after(self, count: Size) -> Wind {
   if count == 0 { @wind } else { @changes[count - 1].wind }
 }
 
-pub fn Exercise.conditions(self) -> Text { "Wind from {@wind.label()} km/h, margin {@margin} min" }
+pub fn Exercise.conditions(self, minute: Int = 0) -> Text {
+  "Wind from {@wind_after(@changes_by(minute)).label()} km/h, margin {@margin} min"
+}

@@ -16,13 +16,14 @@ const key_guide = """
 const rules = """
   A stretch stops the fire only if all of it is cleared before the fire reaches
   any of it. Each one needs a retreat to safe ground, with the margin to spare
-  at every step. Fire slips between cells that touch only at a corner.
+  at every step. Fire slips between cells that touch only at a corner. A wind
+  change speeds or slows the fire from its minute, even part way over a cell.
   ** fire's start   @@ crews' start   A stretch   > retreat   o way in
   """
 
 pub fn help() {
   page("Help", () => {
-    ui.text("{key_guide}\n\n{rules}")
+    ui.text("{key_guide}\n{rules}")
     ui.label("                min to burn (no wind)  min to travel  work to clear", style: Style {
       bold: true,
     })

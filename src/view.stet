@@ -3,6 +3,7 @@ import extra/term_ui as ui
 import extra/tui { Key, Run, Style }
 import ./app { App, Pen }
 import ./debrief
+import ./exercise { WindChange }
 import ./keys
 import ./map_view
 import ./pages
@@ -47,10 +48,38 @@ fn map_page(state: App) {
 fn heading(state: App) {
   if state.save_failure is some(reason) { ui.text("NOT SAVED: {reason}", style: alarm) }
   drill = state.board.drill
+  minute = state.replay?.minute else 0
   ui.row(gap: 2, () => {
     ui.label(drill.name, style: bold, width: :fill)
-    ui.label(drill.conditions())
+    ui.label(drill.conditions(minute))
   })
+
+  // The row stays after the last change, so that the map doesn't jump in a replay.
+  if not drill.changes.is_empty() {
+    ui.with_size(height: :fixed(1), (columns, _) => {
+      ui.label(forecast(drill.changes[drill.changes_by(minute)..], columns), align: :right)
+    })
+  }
+}
+
+// Gives the first change, as many more as fit, and a count of the rest.
+fn forecast(to_come: [WindChange], columns: Size) -> Text {
+  first = to_come.first() else return "No more wind changes"
+  var listed = "Wind changes: {change_text(first)}", left = to_come.size - 1
+  for change in to_come[1..] {
+    longer = "{listed}, {change_text(change)}"
+    if with_rest(longer, left - 1).size > columns { break }
+    listed = longer
+    left -= 1
+  }
+
+  with_rest(listed, left)
+}
+
+fn change_text(change: WindChange) -> Text { "{change.wind.label()} at minute {change.minute}" }
+
+fn with_rest(listed: Str, left: Int) -> Text {
+  if left == 0 { listed } else { "{listed}, and {left} more" }
 }
 
 fn cursor_text(state: App) -> Text {

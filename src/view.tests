@@ -177,3 +177,56 @@ test "however many crews and stretches there are, the sidebar shows each of its 
     part => screen.contains(part)
   )
 }
+
+// The screen's lines, on a copy of the practice map that has these `change:` lines.
+fn lines_with(changes: Str, typed: Str = "", columns: Int = 80) -> List<Text> {
+  drill = map_file.parse(changes + map_file.practice_map)
+  var state = App.new(Board.new(drill, [])), session = ui.Session.new((columns, 24))
+  session.send_keys(typed, uses_alt: false)
+  render(edit session, edit state).text().lines().map(line => "{line.trim()}")
+}
+
+const two_changes = "change: 50 S 30\nchange: 25 SW 45\n"
+
+test "the heading gives the changes in time order, above all of the practice map" {
+  lines = lines_with(two_changes)
+  expect lines[0].ends_with("Wind from W 20 km/h, margin 10 min")
+  expect lines[1] == "Wind changes: SW 45 at minute 25, S 30 at minute 50"
+  expect lines[2].starts_with("TTTTTTTTTT%%%%%%") and lines[19].starts_with("%%TTTTTTTTTT%%")
+}
+
+test "an exercise with no changes has no row for them" {
+  expect lines_with("", each("", "p"))[1].starts_with("TTTTTTTTTT%%%%%%")
+}
+
+test "a replay's heading has the wind of its minute, and the changes still to come" {
+  (minute, wind, to_come) = each(
+    (24, "W 20", "Wind changes: SW 45 at minute 25, S 30 at minute 50"),
+    (25, "SW 45", "Wind changes: S 30 at minute 50"),
+    (50, "S 30", "No more wind changes"),
+  )
+  keys_to_minute = "p" + "]".repeat(minute)
+  lines = lines_with(two_changes, keys_to_minute)
+  expect lines[0].ends_with("Wind from {wind} km/h, margin 10 min") and lines[1] == to_come
+  expect lines_with(two_changes, keys_to_minute + "\x1b") == lines_with(two_changes)
+}
+
+test "the heading gives the earliest changes that fit, and counts the rest" {
+  (count, first, wind, columns, expected) = each(
+    (30, 1, "N 5", 80, "N 5 at minute 1, N 5 at minute 2, N 5 at minute 3, and 27 more"),
+    (4, 1, "N 5", 80, "N 5 at minute 1, N 5 at minute 2, N 5 at minute 3, N 5 at minute 4"),
+    (4, 1, "N 5", 79, "N 5 at minute 1, N 5 at minute 2, N 5 at minute 3, and 1 more"),
+    (441, 1000, "SW 400", 80, "SW 400 at minute 1000, SW 400 at minute 1001, and 439 more"),
+    (1440, 1, "SW 400", 80, "SW 400 at minute 1, SW 400 at minute 2, and 1438 more"),
+  )
+  changes = List.filled_by(count, index => "change: {first + index} {wind}\n").join("")
+  expect lines_with(changes, columns: columns)[1] == "Wind changes: {expected}"
+}
+
+test "a heading with changes can be drawn at any width" (columns: u8) {
+  _ = lines_with(two_changes, columns: Int(columns))
+}
+
+test "the help page says what a change does" {
+  expect screen_after("?").contains("change speeds or slows the fire from its minute")
+}
