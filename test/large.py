@@ -19,12 +19,22 @@ stretches = [
     {"crew": crew, "cells": [{"x": side - 2 - 2 * crew, "y": y} for y in range(side)]}
     for crew in range(lines)
 ]
-with open("plan.json", "w") as file:
-    text = "\n".join(settings + ["".join(row) for row in rows])
-    json.dump({"map": text, "stretches": stretches}, file)
 
-command = [os.environ["PROGRAM"], "plan.json", "--report"]
-report = subprocess.check_output(command, text=True)
+
+def debrief(changes):
+    with open("plan.json", "w") as file:
+        text = "\n".join(changes + settings + ["".join(row) for row in rows])
+        json.dump({"map": text, "stretches": stretches}, file)
+    return subprocess.check_output([os.environ["PROGRAM"], "plan.json", "--report"], text=True)
+
+
+report = debrief([])
 assert "PLAN FAILS" in report and report.count("is never finished") == lines, report
-assert f"Burnt: {side * (side - 1) - 1} ha" in report, report  # All but the safe ground.
-assert subprocess.check_output(command, text=True) == report
+burnt = f"{side * (side - 1) - 1} ha"  # All but the safe ground.
+assert f"Burnt: {burnt}" in report, report
+assert debrief([]) == report
+
+# A change in every minute that can have one, so that each crossing is scaled as often as it can be.
+gusty = debrief([f"change: {minute} W {10 + minute % 2}" for minute in range(1440, 0, -1)])
+assert gusty.count("the wind changes to") == 1440, gusty
+assert f"With no wind change the plan fails, and the fire burns {burnt}" in gusty, gusty
