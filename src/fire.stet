@@ -24,6 +24,9 @@ pub fn crossing_minutes(still_air: Pace, wind: Wind, direction: Direction) -> St
 
 // The minutes for a crossing that begins at `start`. Each change on the way scales what's left.
 fn minutes_from(drill: Exercise, still_air: Pace, direction: Direction, start: Int) -> StepMinutes {
+  // This is only for speed.
+  if drill.changes.is_empty() { return crossing_minutes(still_air, drill.wind, direction) }
+
   past = drill.changes_by(start)
   var whole = crossing_minutes(still_air, drill.wind_after(past), direction), end = start + whole
   for change in drill.changes[past..] {
