@@ -1,7 +1,7 @@
 // The spread model. It uses only whole numbers, so every machine gives the same minutes.
-part proofs/fire
+part proofs/crossing, proofs/fire
 
-import ./exercise { Exercise, Pace, Wind }
+import ./exercise { Exercise, Pace, Wind, WindChange }
 import ./flood { Arrivals, StepMinutes }
 import ./grid { Cell, Direction, Eighths }
 
@@ -17,26 +17,74 @@ table wind_effect(angle: Eighths) -> (u8, u8) {
 
 // The minutes for the fire to cross a cell and reach its neighbor, rounded up.
 pub fn crossing_minutes(still_air: Pace, wind: Wind, direction: Direction) -> StepMinutes {
+  claim result < 50_000
+
   (boost, drag) = wind_effect(direction.angle_to(wind.from))
   meters = if direction.is_diagonal() { 141 } else { 100 }
   (still_air * meters * (100 + wind.speed * drag)).ceil_div(100 * (100 + wind.speed * boost))
 }
 
+// The minute when a crossing that begins at `start` ends, given the first wind and its changes.
+pub spec fn crossing_end(
+  first: Wind,
+  changes: [WindChange],
+  still_air: Pace,
+  way: Direction,
+  start: Int,
+) -> Int {
+  claim result > start
+
+  change = changes.last() else return start + crossing_minutes(still_air, first, way)
+  whole = crossing_minutes(still_air, change.wind, way)
+  if change.minute <= start { return start + whole }
+  earlier = changes[..changes.size - 1]
+  end = crossing_end(first, earlier, still_air, way, start)
+  if end <= change.minute { return end }
+  old_whole = crossing_minutes(still_air, earlier.last()?.wind else first, way)
+  change.minute + ((end - change.minute) * whole).ceil_div(old_whole)
+}
+
 // The minutes for a crossing that begins at `start`. Each change on the way scales what's left.
 fn minutes_from(drill: Exercise, still_air: Pace, direction: Direction, start: Int) -> StepMinutes {
+  claim never panics
+  claim terminates
+  claim start + result == crossing_end(drill.wind, drill.changes, still_air, direction, start)
+
   // This is only for speed.
   if drill.changes.is_empty() { return crossing_minutes(still_air, drill.wind, direction) }
 
   past = drill.changes_by(start)
-  var whole = crossing_minutes(still_air, drill.wind_after(past), direction), end = start + whole
-  for change in drill.changes[past..] {
-    if end <= change.minute { break }
+  var whole = crossing_minutes(still_air, drill.wind_after(past), direction)
+  var now = start, left = whole
+  prove are_in_order(drill.changes)
+  prove start + whole
+    == crossing_end(drill.wind, drill.changes[..past], still_air, direction, start)
+  for index in past..drill.changes.size {
+    invariant whole == crossing_minutes(still_air, drill.wind_after(index), direction)
+    invariant 1 <= left <= whole
+    invariant now + left
+      == crossing_end(drill.wind, drill.changes[..index], still_air, direction, start)
+    invariant if index == past {
+      now == start
+    } else {
+      now == drill.changes[index - 1].minute and -50_000 < start < now
+    }
+
+    change = drill.changes[index]
+    if now <= change.minute - left {
+      proof stays_ended(drill.wind, drill.changes, index, still_air, direction, start)
+      break
+    }
+
+    prove now < change.minute
+    proof takes_in_change(drill.wind, drill.changes, index, still_air, direction, start)
     new_whole = crossing_minutes(still_air, change.wind, direction)
-    end = change.minute + ((end - change.minute) * new_whole).ceil_div(whole)
-    whole = new_whole
+    proof scaling_keeps_order(left - (change.minute - now), whole, whole, new_whole)
+    left = ((left - (change.minute - now)) * new_whole).ceil_div(whole)
+    (now, whole) = (change.minute, new_whole)
   }
 
-  end - start
+  now - start + left
 }
 
 // The fire arrives at the edge of a road, a creek or a firebreak, which is no place for a crew to
@@ -48,6 +96,14 @@ fn step_minutes(
   direction: Direction,
   start: Int,
 ) -> StepMinutes? {
+  claim never panics
+  claim terminates
+  claim match fuel(drill, firebreaks, from) {
+    some(still_air) if drill.terrain(from.step(direction)) != :safe => result is some(minutes)
+      and start + minutes == crossing_end(drill.wind, drill.changes, still_air, direction, start)
+    else => result is none
+  }
+
   still_air = try (try drill.terrain(from)).burn_minutes
   if firebreaks.has(from) or drill.terrain(from.step(direction)) == :safe { return none }
   minutes_from(drill, still_air, direction, start)
@@ -64,7 +120,12 @@ pub spec fn is_never_held_up(drill: Exercise, firebreaks: Set<Cell>, arrivals: A
     every way: Direction {
       if fuel(drill, firebreaks, cell) is some(still_air)
           and drill.terrain(cell.step(way)) != :safe {
-        flood.passes_on(arrivals, cell, way, minute + minutes_from(drill, still_air, way, minute))
+        flood.passes_on(
+          arrivals,
+          cell,
+          way,
+          crossing_end(drill.wind, drill.changes, still_air, way, minute),
+        )
       }
     }
   }
@@ -77,7 +138,7 @@ pub spec fn never_jumps(drill: Exercise, firebreaks: Set<Cell>, arrivals: Arriva
       any way: Direction {
         flood.leads_to(cell, way, to)
           and fuel(drill, firebreaks, cell) is some(still_air)
-          and before + minutes_from(drill, still_air, way, before) <= minute
+          and crossing_end(drill.wind, drill.changes, still_air, way, before) <= minute
       }
     }
   }
@@ -97,6 +158,7 @@ pub fn spread(drill: Exercise, firebreaks: Set<Cell>) -> Arrivals uses nothing {
   claim never_jumps(drill, firebreaks, result)
   claim spares_safe_ground(drill, result)
 
+  proof crossings_keep_order(drill)
   flood.earliest(
     drill.ignition,
     goal: none,

@@ -43,7 +43,8 @@ pub spec fn has_tried(
   }
 }
 
-// Each cell but the start is reached by a step from a neighbor, and no sooner than that takes.
+// Each cell but the start is reached by a step from a neighbor, which begins once that's reached,
+// and no sooner than the step takes.
 pub spec fn comes_from(
   arrivals: Arrivals,
   start: Cell,
@@ -53,9 +54,11 @@ pub spec fn comes_from(
     to == start
       or (minute > 0 and any cell, before in arrivals {
         any way: Direction {
-          leads_to(cell, way, to)
-            and step_minutes(cell, way, before) is some(delay)
-            and before + delay <= minute
+          leads_to(cell, way, to) and any began: Int {
+            before <= began
+              and step_minutes(cell, way, began) is some(delay)
+              and began + delay <= minute
+          }
         }
       })
   }
@@ -68,7 +71,8 @@ pub spec fn is_beyond(arrivals: Arrivals, goal: Cell?, minute: Int) -> Bool {
 
 // `step_minutes` says how long it takes to get from a cell to its neighbor, starting at a given
 // minute, or none if it can't. With a `goal`, the search stops there, and the minutes for cells
-// beyond it may be too late.
+// beyond it may be too late. A step is only tried from a cell's earliest minute, so one that starts
+// later mustn't end sooner.
 pub fn earliest(
   start: Cell,
   goal: Cell?,
@@ -97,8 +101,22 @@ pub fn earliest(
     if goal == from.cell { break }
 
     spec before = arrivals
+    spec queued = front
+    prove every cell, minute in before {
+      cell == from.cell
+        or is_queued(queued, cell, minute)
+        or has_tried(before, cell, minute, 8, step_minutes)
+    }
+
     step_from(from, edit arrivals, edit front, step_minutes)
     proof stays_tried(before, arrivals, step_minutes)
+    prove every cell, minute in before {
+      if is_queued(queued, cell, minute) { is_queued(front, cell, minute) }
+    }
+
+    prove every cell, minute in before {
+      is_queued(front, cell, minute) or has_tried(arrivals, cell, minute, 8, step_minutes)
+    }
   }
 
   arrivals

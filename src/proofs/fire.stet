@@ -51,6 +51,7 @@ proof fn is_soonest_until(
     if minute <= until { arrivals.get(cell) is some(sooner) and sooner <= minute }
   }
 
+  crossings_keep_order(drill)
   if until >= 0 {
     is_soonest_until(drill, firebreaks, other, arrivals, until - 1)
   }
