@@ -46,6 +46,7 @@ pub fn play(drill: Exercise, stretches: [Stretch]) -> Outcome uses nothing {
   }
 
   claim result.arrivals.get(drill.ignition) == 0
+  claim every _, minute in result.arrivals { minute >= 0 }
   claim fire.is_never_held_up(drill, result.firebreaks, result.arrivals)
   claim fire.never_jumps(drill, result.firebreaks, result.arrivals)
 
@@ -81,6 +82,20 @@ pub fn play(drill: Exercise, stretches: [Stretch]) -> Outcome uses nothing {
 
     holds = in_time
     spec last_round = arrivals
+  }
+}
+
+// **No plan brings the fire anywhere sooner than an empty plan would,** whatever the wind does.
+pub proof fn no_plan_hastens_the_fire(drill: Exercise, stretches: [Stretch]) {
+  require plan.are_workable(drill, stretches)
+
+  claim if play(drill, stretches) returns opposed and play(drill, []) returns unopposed {
+    flood.is_no_later(opposed.arrivals, unopposed.arrivals)
+  }
+
+  if play(drill, stretches) returns opposed and play(drill, []) returns unopposed {
+    fire.keeps_its_paths(drill, opposed.firebreaks, unopposed.firebreaks, opposed.arrivals)
+    fire.is_soonest(drill, unopposed.firebreaks, opposed.arrivals, unopposed.arrivals)
   }
 }
 

@@ -241,3 +241,11 @@ pub fn position(drill: Exercise, all_jobs: [Job], crew: Size, minute: Int) -> Ce
   visits = current.approach + current.work + current.retreat
   visits.last_where(visit => visit.from <= minute)?.cell else panic("a timetable has no gaps")
 }
+
+// Crews keep their timetables and ways in, whatever the wind changes to.
+pub proof fn ignores_changes(drill: Exercise, other: Exercise, stretches: [Stretch]) {
+  require plan.are_workable(drill, stretches), plan.are_workable(other, stretches)
+  require other == Exercise { ..drill, changes: other.changes }
+
+  claim jobs(drill, stretches) == jobs(other, stretches)
+}
