@@ -1,4 +1,6 @@
 // Plays a plan against the fire: which stretches are finished in time, and when the fire arrives.
+part proofs/outcome
+
 import ./exercise { Exercise }
 import ./fire
 import ./flood { Arrivals }
@@ -96,6 +98,37 @@ pub proof fn no_plan_hastens_the_fire(drill: Exercise, stretches: [Stretch]) {
   if play(drill, stretches) returns opposed and play(drill, []) returns unopposed {
     fire.keeps_its_paths(drill, opposed.firebreaks, unopposed.firebreaks, opposed.arrivals)
     fire.is_soonest(drill, unopposed.firebreaks, opposed.arrivals, unopposed.arrivals)
+  }
+}
+
+// The fire reaches the same cells at the same minutes, up to and including this one.
+pub spec fn agree_until(a: Arrivals, b: Arrivals, until: Int) -> Bool {
+  every cell, minute in a { minute > until or b.get(cell) == minute }
+    and every cell, minute in b { minute > until or a.get(cell) == minute }
+}
+
+// **A wind change alters nothing before it comes,** for any plan, and whatever the other changes.
+pub proof fn alters_nothing_sooner(
+  drill: Exercise,
+  without: Exercise,
+  index: Size,
+  stretches: [Stretch],
+) {
+  require index < drill.changes.size, without.changes == drill.changes.without(index)
+  require without == Exercise { ..drill, changes: without.changes }
+  require plan.are_workable(drill, stretches), plan.are_workable(without, stretches)
+  require timetable.jobs(drill, stretches) returns _, timetable.jobs(without, stretches) returns _
+
+  claim if play(drill, stretches) returns changed and play(without, stretches) returns unchanged {
+    agree_until(changed.arrivals, unchanged.arrivals, drill.changes[index].minute)
+  }
+
+  if play(drill, stretches) returns changed and play(without, stretches) returns unchanged {
+    timetable.ignores_changes(drill, without, stretches)
+    fire.crossings_agree_before(drill, without, index)
+    prove is_played(drill, stretches, changed)
+    prove is_played(without, stretches, unchanged)
+    nights_agree(drill, without, stretches, changed, unchanged, drill.changes[index].minute)
   }
 }
 

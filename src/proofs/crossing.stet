@@ -116,3 +116,23 @@ proof fn takes_in_change(
         crossing_minutes(still_air, if index == 0 { first } else { changes[index - 1].wind }, way)
       )
 }
+
+// The changes from `index` on can't decide whether or when a crossing ends by the first of them.
+proof fn ignores_later(
+  first: Wind,
+  changes: [WindChange],
+  index: Int,
+  still_air: Pace,
+  way: Direction,
+  start: Int,
+  until: Int,
+) {
+  require 0 <= index <= changes.size, every i in index..changes.size { until <= changes[i].minute }
+
+  claim min(crossing_end(first, changes, still_air, way, start), until + 1)
+    == min(crossing_end(first, changes[..index], still_air, way, start), until + 1)
+
+  if index < changes.size {
+    ignores_later(first, changes[..changes.size - 1], index, still_air, way, start, until)
+  }
+}

@@ -56,3 +56,64 @@ proof fn is_soonest_until(
     is_soonest_until(drill, firebreaks, other, arrivals, until - 1)
   }
 }
+
+// The exercises have one map, and a crossing that ends by this minute in either does so in both.
+pub spec fn spread_alike(drill: Exercise, other: Exercise, until: Int) -> Bool {
+  drill.rows == other.rows and drill.ignition == other.ignition and every still_air: Pace {
+    every way: Direction {
+      every start: Int {
+        min(crossing_end(drill.wind, drill.changes, still_air, way, start), until + 1)
+          == min(crossing_end(other.wind, other.changes, still_air, way, start), until + 1)
+      }
+    }
+  }
+}
+
+pub proof fn crossings_agree_before(drill: Exercise, without: Exercise, index: Size) {
+  require index < drill.changes.size, without.changes == drill.changes.without(index)
+  require without == Exercise { ..drill, changes: without.changes }
+
+  claim spread_alike(drill, without, drill.changes[index].minute)
+
+  until = drill.changes[index].minute
+  prove are_in_order(drill.changes)
+  prove drill.changes[..index] == without.changes[..index]
+  prove every still_air: Pace {
+    every way: Direction {
+      every start: Int {
+        min(crossing_end(drill.wind, drill.changes, still_air, way, start), until + 1)
+          == min(crossing_end(drill.wind, without.changes, still_air, way, start), until + 1)
+      }
+    }
+  } by {
+    ignores_later(drill.wind, drill.changes, index, still_air, way, start, until)
+    ignores_later(drill.wind, without.changes, index, still_air, way, start, until)
+  }
+}
+
+pub spec fn keeps_up_until(leader: Arrivals, follower: Arrivals, until: Int) -> Bool {
+  every cell, minute in leader {
+    if minute <= until { follower.get(cell) is some(reached) and reached <= minute }
+  }
+}
+
+// Every cell that has burnt in one fire burnt then in the other, so that gets as far by `now`.
+pub proof fn follows(
+  drill: Exercise,
+  other: Exercise,
+  firebreaks: Set<Cell>,
+  other_firebreaks: Set<Cell>,
+  leader: Arrivals,
+  follower: Arrivals,
+  now: Int,
+) {
+  require spread_alike(drill, other, now), could_happen(drill, firebreaks, leader)
+  require is_never_held_up(other, other_firebreaks, follower), follower.get(other.ignition) == 0
+  require every cell, minute in leader {
+    if minute < now {
+      follower.get(cell) == minute and (firebreaks.has(cell) or not other_firebreaks.has(cell))
+    }
+  }
+
+  claim keeps_up_until(leader, follower, now)
+}
