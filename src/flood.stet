@@ -96,6 +96,9 @@ pub fn earliest(
       is_queued(front, cell, minute) or has_tried(arrivals, cell, minute, 8, step_minutes)
     }
 
+    // Without this, showing that the search ends takes a long search of the prover's own.
+    invariant every _, minute in arrivals { minute >= 0 } and arrivals.values().sum() >= 0
+
     // A quicker way to this cell has been found since it was queued.
     if arrivals.get(from.cell) != from.minute { continue }
     if goal == from.cell { break }
