@@ -124,10 +124,9 @@ pub proof fn alters_nothing_sooner(
   }
 
   if play(drill, stretches) returns changed and play(without, stretches) returns unchanged {
+    // The crews do the same on both nights, and so does each crossing until the change.
     timetable.ignores_changes(drill, without, stretches)
     fire.crossings_agree_before(drill, without, index)
-    prove is_played(drill, stretches, changed)
-    prove is_played(without, stretches, unchanged)
     nights_agree(drill, without, stretches, changed, unchanged, drill.changes[index].minute)
   }
 }

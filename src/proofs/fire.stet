@@ -76,8 +76,6 @@ pub proof fn crossings_agree_before(drill: Exercise, without: Exercise, index: S
   claim spread_alike(drill, without, drill.changes[index].minute)
 
   until = drill.changes[index].minute
-  prove are_in_order(drill.changes)
-  prove drill.changes[..index] == without.changes[..index]
   prove every still_air: Pace {
     every way: Direction {
       every start: Int {
