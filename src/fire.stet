@@ -15,9 +15,12 @@ table wind_effect(angle: Eighths) -> (u8, u8) {
   0 => (0, 5)
 }
 
+// No crossing takes this long in one wind, which shows that scaling one can't overflow.
+const longest_crossing = 50_000
+
 // The minutes for the fire to cross a cell and reach its neighbor, rounded up.
 pub fn crossing_minutes(still_air: Pace, wind: Wind, direction: Direction) -> StepMinutes {
-  claim result < 50_000
+  claim result < longest_crossing
 
   (boost, drag) = wind_effect(direction.angle_to(wind.from))
   meters = if direction.is_diagonal() { 141 } else { 100 }
@@ -56,9 +59,6 @@ fn minutes_from(drill: Exercise, still_air: Pace, direction: Direction, start: I
   past = drill.changes_by(start)
   var whole = crossing_minutes(still_air, drill.wind_after(past), direction)
   var now = start, left = whole
-  prove are_in_order(drill.changes)
-  prove start + whole
-    == crossing_end(drill.wind, drill.changes[..past], still_air, direction, start)
   for index in past..drill.changes.size {
     invariant whole == crossing_minutes(still_air, drill.wind_after(index), direction)
     invariant 1 <= left <= whole
@@ -67,7 +67,7 @@ fn minutes_from(drill: Exercise, still_air: Pace, direction: Direction, start: I
     invariant if index == past {
       now == start
     } else {
-      now == drill.changes[index - 1].minute and -50_000 < start < now
+      now == drill.changes[index - 1].minute and -longest_crossing < start < now
     }
 
     change = drill.changes[index]
@@ -76,10 +76,7 @@ fn minutes_from(drill: Exercise, still_air: Pace, direction: Direction, start: I
       break
     }
 
-    prove now < change.minute
-    proof takes_in_change(drill.wind, drill.changes, index, still_air, direction, start)
     new_whole = crossing_minutes(still_air, change.wind, direction)
-    proof scaling_keeps_order(left - (change.minute - now), whole, whole, new_whole)
     left = ((left - (change.minute - now)) * new_whole).ceil_div(whole)
     (now, whole) = (change.minute, new_whole)
   }

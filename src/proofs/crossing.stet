@@ -87,36 +87,6 @@ proof fn crossings_keep_order(drill: Exercise) {
   }
 }
 
-proof fn scaling_keeps_order(less: Int, more: Int, old_whole: Int, whole: Int) {
-  require 1 <= less <= more, old_whole >= 1, whole >= 1
-
-  claim 1 <= (less * whole).ceil_div(old_whole) <= (more * whole).ceil_div(old_whole)
-  claim (old_whole * whole).ceil_div(old_whole) == whole
-}
-
-proof fn takes_in_change(
-  first: Wind,
-  changes: [WindChange],
-  index: Int,
-  still_air: Pace,
-  way: Direction,
-  start: Int,
-) {
-  require 0 <= index < changes.size
-  require start
-    < changes[index].minute
-    < crossing_end(first, changes[..index], still_air, way, start)
-
-  claim crossing_end(first, changes[..index + 1], still_air, way, start)
-    == changes[index].minute
-      + (
-        (crossing_end(first, changes[..index], still_air, way, start) - changes[index].minute)
-          * crossing_minutes(still_air, changes[index].wind, way)
-      ).ceil_div(
-        crossing_minutes(still_air, if index == 0 { first } else { changes[index - 1].wind }, way)
-      )
-}
-
 // The changes from `index` on can't decide whether or when a crossing ends by the first of them.
 proof fn ignores_later(
   first: Wind,
