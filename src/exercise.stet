@@ -1,4 +1,5 @@
-// What the instructor sets: the map, the wind and its changes, the crews and the margin.
+// What the instructor sets: the map, the wind and its changes, spot fires, the crews and the
+// margin.
 import ./grid { Cell, Direction }
 
 // `burn_minutes` is how long the fire takes to cross a cell in still air, or none if it can't.
@@ -32,6 +33,11 @@ pub data WindChange { minute: ChangeMinute, wind: Wind }
 pub type WindChanges = List<WindChange>
   where every i in 1..it.size { it[i - 1].minute < it[i].minute }
 
+pub type SpotMinute = Int where 1 <= it <= 1440
+
+// Embers land in this cell at this minute.
+pub data Spot { minute: SpotMinute, cell: Cell }
+
 // `pace` is how long the crew takes to clear a cell of grass.
 pub data Crew { name: Text, pace: Pace }
 
@@ -40,6 +46,8 @@ pub data Exercise {
   // The wind at minute 0.
   wind: Wind,
   changes: WindChanges = [],
+  // In time order, and as written where they share a minute.
+  spots: List<Spot> = [],
   margin: Margin,
   crews: List<Crew>,
   rows: List<List<Terrain>>,

@@ -23,6 +23,13 @@ pub fn lane(changes: Str, wind: Str = "W 10") -> Exercise {
   map_file.parse("name: Lane\nwind: {wind}\n{changes}\nmargin: 5\ncrew: Grader, 2\nmap:\n*...=@")
 }
 
+// A longer lane, with grass beyond its road. `settings` are such as "spot: 5 4,1".
+pub fn long_lane_text(settings: Str) -> Text {
+  "name: Lane\nwind: W 10\n{settings}\nmargin: 5\ncrew: Grader, 2\nmap:\n*...=..@"
+}
+
+pub fn long_lane(settings: Str) -> Exercise { map_file.parse(long_lane_text(settings)) }
+
 // The cells that steps such as "NNE" lead through.
 pub fn steps(from: Cell, letters: Str) -> List<Cell> {
   var cells = List<Cell>()

@@ -1,3 +1,5 @@
+import ./fixtures { at, long_lane_text }
+
 const small = "name: Test\nwind: nw 25\nmargin: 5\ncrew: Smith, Jones, 3\nmap:\n*.%\n~=@\n"
 
 fn complaint(text: Str) -> Text {
@@ -59,6 +61,51 @@ test "a second wind change for one minute is refused, even if it's the same" {
   second = each("25 N 10", "25 SW 45", "025 N 10")
   expect complaint("change: 25 SW 45\nchange: 30 S 5\nchange: {second}\n" + small)
     == "line 3: there's already a change at minute 25"
+}
+
+test "spot fires may be anywhere among the settings, and are in time order, then as written" {
+  later = "spot: 9\t 2,2\nspot: 9 1,1\nspot: 1 3,1\nspot: 9 2,2\nmap:"
+  expect parse("spot: 1440 3,2\n" + small.replace("map:", later)) == Exercise {
+    ..parse(small),
+    spots: [
+      Spot { minute: 1, cell: at(2, 0) },
+      Spot { minute: 9, cell: at(1, 1) },
+      Spot { minute: 9, cell: at(0, 0) },
+      Spot { minute: 9, cell: at(1, 1) },
+      Spot { minute: 1440, cell: at(2, 1) },
+    ],
+  }
+}
+
+test "a bad spot fire is reported with its line" {
+  spot = each(
+    "0 4,1",
+    "1441 4,1",
+    "5 0,1",
+    "5 4,0",
+    "5 4 1",
+    "5 4, 1",
+    "5 4 ,1",
+    "5 4,1,1",
+    "5 4,1 5,1",
+    "5 4,",
+    "5 {Int.min_value()},1",
+    "4,1",
+    "5",
+    "",
+  )
+  expect complaint(long_lane_text("spot: {spot}")) == "line 3: {spot_help}"
+}
+
+test "a spot fire that's off the map is reported with its own line" {
+  place = each("9,1", "4,2", "{Int.max_value()},1")
+  expect complaint(long_lane_text("spot: 9 8,1\n\n# Next\nspot: 5 {place}\nspot: 1 1,1"))
+    == "line 6: {place} is off the map, which ends at 8,1"
+}
+
+test "a spot fire with no map to land on isn't blamed for that" {
+  expect complaint(long_lane_text("spot: 5 4,1").trim_suffix("*...=..@"))
+    == "there's no * where the fire starts"
 }
 
 test "nothing that's left out gets a default" {
