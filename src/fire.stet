@@ -128,10 +128,23 @@ pub spec fn is_never_held_up(drill: Exercise, firebreaks: Set<Cell>, arrivals: A
   }
 }
 
-// The fire only ever comes from a neighbor that burns, and has had time to burn across.
+// Embers land in this cell at this minute.
+pub spec fn has_embers(drill: Exercise, cell: Cell, minute: Int) -> Bool {
+  any spot in drill.spots { spot.cell == cell and spot.minute == minute }
+}
+
+// The fire starts at minute 0, and is wherever embers land by their minute, except on safe ground.
+pub spec fn is_lit(drill: Exercise, arrivals: Arrivals) -> Bool {
+  arrivals.get(drill.ignition) == 0 and every spot in drill.spots {
+    drill.terrain(spot.cell) == :safe
+      or (arrivals.get(spot.cell) is some(minute) and minute <= spot.minute)
+  }
+}
+
+// The fire only ever comes from embers, or a neighbor that burns and has had time to burn across.
 pub spec fn never_jumps(drill: Exercise, firebreaks: Set<Cell>, arrivals: Arrivals) -> Bool {
   every to, minute in arrivals {
-    to == drill.ignition or any cell, before in arrivals {
+    to == drill.ignition or has_embers(drill, to, minute) or any cell, before in arrivals {
       any way: Direction {
         flood.leads_to(cell, way, to)
           and fuel(drill, firebreaks, cell) is some(still_air)
@@ -146,10 +159,28 @@ pub spec fn spares_safe_ground(drill: Exercise, arrivals: Arrivals) -> Bool {
   every cell, _ in arrivals { drill.terrain(cell) != :safe }
 }
 
+// Where the fire starts and where embers land, with the first minute for each cell. Embers on safe
+// ground go out, since every retreat relies on the fire never being there.
+fn sources(drill: Exercise) -> Arrivals {
+  claim is_lit(drill, result) and spares_safe_ground(drill, result)
+  claim every cell, minute in result {
+    minute >= 0 and (cell == drill.ignition or has_embers(drill, cell, minute))
+  }
+
+  var lit = Map<Cell, Int>()
+  lit[drill.ignition] = 0
+  for spot in drill.spots {
+    if drill.terrain(spot.cell) == :safe { continue }
+    lit[spot.cell] = min(spot.minute, lit.get(spot.cell) else spot.minute)
+  }
+
+  lit
+}
+
 // Returns when the fire arrives at each cell. Where it escapes, that includes the cells just off
 // the map.
 pub fn spread(drill: Exercise, firebreaks: Set<Cell>) -> Arrivals uses nothing {
-  claim result.get(drill.ignition) == 0
+  claim is_lit(drill, result)
   claim every _, minute in result { minute >= 0 }
   claim is_never_held_up(drill, firebreaks, result)
   claim never_jumps(drill, firebreaks, result)
@@ -157,7 +188,7 @@ pub fn spread(drill: Exercise, firebreaks: Set<Cell>) -> Arrivals uses nothing {
 
   proof crossings_keep_order(drill)
   flood.earliest(
-    drill.ignition,
+    sources(drill),
     goal: none,
     (from, direction, start) => step_minutes(drill, firebreaks, from, direction, start),
   )

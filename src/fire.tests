@@ -1,4 +1,4 @@
-import ./fixtures { at, drill_on, lane }
+import ./fixtures { at, drill_on, lane, long_lane }
 import ./model
 
 fn first_row(rows: Str, wind: Str = "N 0", firebreaks: [Cell] = []) -> List<Int?> {
@@ -73,4 +73,43 @@ test "the fire matches the model's in winds of any strength, however close the c
 
   drill = Exercise { ..fixtures.random_plan(seed).0, changes }
   expect spread(drill, Set()) == model.night(drill, []).arrivals
+}
+
+// The arrivals at 2,1 to 7,1.
+fn along_long_lane(settings: Str) -> List<Int?> {
+  arrivals = spread(long_lane(settings), Set())
+  List.filled_by(6, x => arrivals.get(at(x + 1, 0)))
+}
+
+test "a spot fire runs ahead of the front" {
+  expect along_long_lane("") == [4, 10, 16, 22, none, none]
+  expect along_long_lane("spot: 5 4,1") == [4, 10, 5, 11, none, none]
+}
+
+test "a spot fire over the road backs into the wind, however long the first fire has been out" {
+  expect along_long_lane("spot: 40 7,1") == [4, 10, 16, 22, 58, 40]
+  expect along_long_lane("spot: 1440 7,1") == [4, 10, 16, 22, 1458, 1440]
+}
+
+test "embers add nothing where the fire is already" {
+  spot = each("30 3,1", "10 3,1", "1 1,1")
+  expect spread(long_lane("spot: {spot}"), Set()) == spread(long_lane(""), Set())
+}
+
+test "of several spot fires in one cell, the first counts" {
+  spots = each("spot: 5 4,1\nspot: 8 4,1", "spot: 8 4,1\nspot: 5 4,1", "spot: 5 4,1\nspot: 5 4,1")
+  expect along_long_lane(spots) == [4, 10, 5, 11, none, none]
+}
+
+test "a spot fire goes no further from a road" {
+  expect along_long_lane("spot: 3 5,1") == [4, 10, 16, 3, none, none]
+}
+
+test "embers on safe ground go out" {
+  expect spread(long_lane("spot: 5 8,1"), Set()) == spread(long_lane(""), Set())
+}
+
+test "a spot fire spreads under the wind of the time" {
+  expect along_long_lane("spot: 40 6,1\nspot: 5 4,1\nchange: 7 E 20") == [4, 11, 5, 23, 40, 64]
+  expect along_long_lane("spot: 40 6,1\nchange: 40 E 20") == [4, 10, 16, 22, 40, 64]
 }

@@ -1,6 +1,6 @@
 // Small exercises for the other modules' tests.
 import random
-import ./exercise { Exercise, Wind, WindChange }
+import ./exercise { Exercise, Spot, Wind, WindChange }
 import ./grid { Cell }
 import ./map_file
 import ./plan { Stretch }
@@ -73,7 +73,7 @@ pub fn random_plan(seed: u64) -> (Exercise, List<Stretch>) {
     stretches.push(stretch)
   }
 
-  (with_random_changes(drill, edit rng), stretches)
+  (with_random_spots(with_random_changes(drill, edit rng), edit rng), stretches)
 }
 
 // An 8 by 5 paddock inside a road, which has up to two gaps. Unlike `random_plan`'s, this fire is
@@ -114,7 +114,7 @@ pub fn fenced_plan(seed: u64) -> (Exercise, List<Stretch>) {
     stretches.push(stretch)
   }
 
-  (with_random_changes(drill, edit rng), stretches)
+  (with_random_spots(with_random_changes(drill, edit rng), edit rng), stretches)
 }
 
 // Half the time there are none. The rest come early enough to matter, often several to a crossing.
@@ -128,6 +128,18 @@ fn with_random_changes(drill: Exercise, edit rng: random.Rng) -> Exercise {
   }
 
   Exercise { ..drill, changes }
+}
+
+// Half the time there are none. The rest land on any kind of ground, mostly while crews are out.
+fn with_random_spots(drill: Exercise, edit rng: random.Rng) -> Exercise {
+  if rng.below(2) == 0 { return drill }
+  var minute = 1, spots = List<Spot>()
+  for _ in 0..=rng.below(4) {
+    minute += rng.below(25)
+    spots.push(Spot { minute, cell: at(rng.below(drill.width()), rng.below(drill.height())) })
+  }
+
+  Exercise { ..drill, spots }
 }
 
 // Stops early on safe ground.

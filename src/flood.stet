@@ -1,4 +1,4 @@
-// Finds the earliest minute at which something that spreads from one cell gets to each other cell.
+// Finds the earliest minute at which something that spreads from some cells gets to each cell.
 // This is Dijkstra's algorithm.
 import ./grid { Cell, Direction }
 
@@ -43,15 +43,15 @@ pub spec fn has_tried(
   }
 }
 
-// Each cell but the start is reached by a step from a neighbor, which begins once that's reached,
-// and no sooner than the step takes.
+// Each start is reached by its own minute. Any other arrival is by a step from a neighbor, which
+// begins once that's reached, and no sooner than the step takes.
 pub spec fn comes_from(
   arrivals: Arrivals,
-  start: Cell,
+  starts: Arrivals,
   step_minutes: fn(Cell, Direction, Int) -> StepMinutes?,
 ) -> Bool {
-  arrivals.get(start) == 0 and every to, minute in arrivals {
-    to == start
+  is_no_later(starts, arrivals) and every to, minute in arrivals {
+    starts.get(to) == minute
       or (minute > 0 and any cell, before in arrivals {
         any way: Direction {
           leads_to(cell, way, to) and any began: Int {
@@ -69,29 +69,31 @@ pub spec fn is_beyond(arrivals: Arrivals, goal: Cell?, minute: Int) -> Bool {
   goal is some(cell) and arrivals.get(cell) is some(reached) and reached <= minute
 }
 
+// It begins in each of `starts` at that cell's minute, unless it has got there already.
 // `step_minutes` says how long it takes to get from a cell to its neighbor, starting at a given
 // minute, or none if it can't. With a `goal`, the search stops there, and the minutes for cells
 // beyond it may be too late. A step is only tried from a cell's earliest minute, so one that starts
 // later mustn't end sooner.
 pub fn earliest(
-  start: Cell,
+  starts: Arrivals,
   goal: Cell?,
   step_minutes: fn(Cell, Direction, Int) -> StepMinutes?,
 ) -> Arrivals {
+  proved require every _, minute in starts { minute >= 0 }
+
   claim terminates
-  claim comes_from(result, start, step_minutes)
+  claim comes_from(result, starts, step_minutes)
   claim every cell, minute in result {
     is_beyond(result, goal, minute) or has_tried(result, cell, minute, 8, step_minutes)
   }
 
-  var arrivals = Map<Cell, Int>(), front = Heap<Reached>()
-  arrivals[start] = 0
-  front.push(Reached { cell: start, minute: 0 }, is_sooner)
+  var arrivals = copy starts, front = Heap<Reached>()
+  for cell, minute in starts { front.push(Reached { cell, minute }, is_sooner) }
   while front.pop(is_sooner) is some(from) {
     // Each round reaches a new cell, or reaches one sooner, or else shortens the queue.
     decreases (max_cells - arrivals.size, arrivals.values().sum(), front.size)
     invariant is_heap(front.items(), is_sooner)
-    invariant comes_from(arrivals, start, step_minutes)
+    invariant comes_from(arrivals, starts, step_minutes)
     invariant every cell, minute in arrivals {
       is_queued(front, cell, minute) or has_tried(arrivals, cell, minute, 8, step_minutes)
     }
@@ -137,8 +139,8 @@ fn step_from(
 
   claim has_tried(arrivals, from.cell, from.minute, 8, step_minutes)
   claim is_no_later(old arrivals, arrivals) and arrivals.get(from.cell) == from.minute
-  claim every start: Cell {
-    if comes_from(old arrivals, start, step_minutes) { comes_from(arrivals, start, step_minutes) }
+  claim every starts: Arrivals {
+    if comes_from(old arrivals, starts, step_minutes) { comes_from(arrivals, starts, step_minutes) }
   }
 
   claim is_heap(front.items(), is_sooner)
@@ -153,8 +155,10 @@ fn step_from(
   for tried, direction in Direction.all {
     invariant has_tried(arrivals, from.cell, from.minute, tried, step_minutes)
     invariant arrivals.get(from.cell) == from.minute
-    invariant every start: Cell {
-      if comes_from(old arrivals, start, step_minutes) { comes_from(arrivals, start, step_minutes) }
+    invariant every starts: Arrivals {
+      if comes_from(old arrivals, starts, step_minutes) {
+        comes_from(arrivals, starts, step_minutes)
+      }
     }
 
     minutes = step_minutes(from.cell, direction, from.minute) else continue

@@ -133,8 +133,11 @@ pub fn night(drill: Exercise, stretches: [Stretch]) -> Night {
   var finished = List.filled(all_jobs.size, false)
   var sparks: List<Spark> = [Spark { to: drill.ignition, left: 0, still_air: 0, dx: 0, dy: 0 }]
   var now = 0, wind = drill.wind, burnt = List<Cell>()
-  while not sparks.is_empty() or all_jobs.any(job => job.finish >= now) {
+  while not sparks.is_empty()
+      or all_jobs.any(job => job.finish >= now)
+      or drill.spots.any(spot => spot.minute >= now) {
     reached = sparks.filter(spark => spark.left == 0).map(spark => spark.to)
+      + drill.spots.filter(spot => spot.minute == now).map(spot => spot.cell)
     sparks.retain(spark => spark.left > 0)
     if drill.changes.first_where(each => each.minute == now) is some(change) {
       for edit spark in sparks { spark.turn(wind, change.wind) }

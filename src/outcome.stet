@@ -47,7 +47,7 @@ pub fn play(drill: Exercise, stretches: [Stretch]) -> Outcome uses nothing {
       == any i in 0..stretches.size { result.holds[i] and stretches[i].cells.has(cell) }
   }
 
-  claim result.arrivals.get(drill.ignition) == 0
+  claim fire.is_lit(drill, result.arrivals)
   claim every _, minute in result.arrivals { minute >= 0 }
   claim fire.is_never_held_up(drill, result.firebreaks, result.arrivals)
   claim fire.never_jumps(drill, result.firebreaks, result.arrivals)

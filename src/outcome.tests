@@ -1,4 +1,4 @@
-import ./fixtures { at, drawn, drill_on, fenced_plan, random_plan }
+import ./fixtures { at, drawn, drill_on, fenced_plan, long_lane, random_plan }
 import ./model
 
 test "a stretch that's finished in time stops the fire" {
@@ -108,4 +108,45 @@ test "the random wind changes often decide whether a stretch is finished" {
   }
 
   expect decided >= 10
+}
+
+test "embers lose a stretch up to the minute that it's finished, and after that stop there" {
+  stretch = drawn(0, at(3, 0), "W")
+  early = play(long_lane("change: 1 E 20\nspot: 11 4,1"), [stretch])
+  expect early.jobs[0].finish == 11 and early.holds == [false]
+  expect early.arrivals.get(at(2, 0)) == 15
+  late = play(long_lane("change: 1 E 20\nspot: 12 4,1"), [stretch])
+  expect late.holds == [true] and late.arrivals.get(at(3, 0)) == 12
+  expect not late.arrivals.has(at(4, 0))
+}
+
+test "embers can cut off a crew's way in" {
+  stretch = drawn(0, at(3, 0), "")
+  expect play(long_lane("spot: 2 7,1"), [stretch]).holds == [false]
+  expect play(long_lane("spot: 3 7,1"), [stretch]).holds == [true]
+}
+
+test "a spot fire alters no timetable, nothing before its minute, and delays nothing" (seed: u64) {
+  (drill, stretches) = each(random_plan(seed), fenced_plan(seed))
+  played = play(drill, stretches)
+  for spot in drill.spots {
+    others = drill.spots.filter(other => other != spot)
+    without = play(Exercise { ..drill, spots: others }, stretches)
+    expect without.jobs == played.jobs
+    expect so_far(without.arrivals, spot.minute - 1) == so_far(played.arrivals, spot.minute - 1)
+    expect without.arrivals.all((cell, minute) => played.arrivals[cell] <= minute)
+  }
+}
+
+test "the random spot fires often lose a stretch, or land on a finished one or on safe ground" {
+  var lost = 0, on_firebreak = 0, on_safe_ground = 0
+  for seed in 0..300 {
+    (drill, stretches) = random_plan(u64(seed))
+    played = play(drill, stretches)
+    if played.holds != play(Exercise { ..drill, spots: [] }, stretches).holds { lost += 1 }
+    on_firebreak += drill.spots.count(spot => played.firebreaks.has(spot.cell))
+    on_safe_ground += drill.spots.count(spot => drill.terrain(spot.cell) == :safe)
+  }
+
+  expect lost >= 10 and on_firebreak >= 10 and on_safe_ground >= 10
 }

@@ -48,7 +48,7 @@ pub fn route(drill: Exercise, from: Cell, to: Cell) -> List<Cell>? {
   claim if result is some(way) { is_quickest(drill, from, way, to) }
   claim (result is not none) == can_reach(drill, from, to)
 
-  arrivals = flood.earliest(from, goal: to, (cell, direction, _) => {
+  arrivals = flood.earliest(Map.of_pairs([(from, 0)]), goal: to, (cell, direction, _) => {
     if direction.is_diagonal() { none } else { try minutes(drill, cell.step(direction)) }
   })
 

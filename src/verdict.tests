@@ -1,4 +1,4 @@
-import ./fixtures { at, drawn, drill_on, random_plan }
+import ./fixtures { at, drawn, drill_on, long_lane, random_plan }
 
 // The stretch is finished at minute 4, long before the fire arrives at 44. This retreat doubles
 // back, and leaves the third cell at minute 8, which the fire reaches at 20.
@@ -65,4 +65,19 @@ test "the minutes that are shown agree with the verdict" (seed: u64) {
       expect judged.problems[index] != :lacks_margin
     }
   }
+}
+
+test "a spot fire burns only where there's fuel" {
+  (settings, hectares) = each(("", 4), ("spot: 40 7,1", 6), ("spot: 3 5,1", 4))
+  drill = long_lane(settings)
+  expect damage(drill, judge(drill, []).played).hectares == hectares
+}
+
+test "embers on a retreat take its margin, but a crew on safe ground stays safe" {
+  // The crew leaves 7,1 at minute 14, and is at 8,1 from then on.
+  stretch = drawn(0, at(3, 0), "", "EEEE")
+  expect judge(long_lane("spot: 18 7,1"), [stretch]).problems == [:lacks_margin]
+  expect judge(long_lane("spot: 19 7,1"), [stretch]).passes
+  sheltered = judge(long_lane("spot: {each(1, 15, 100)} 8,1"), [stretch])
+  expect sheltered.passes and not sheltered.played.arrivals.has(at(7, 0))
 }

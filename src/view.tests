@@ -136,6 +136,14 @@ test "a replay plays by itself, and stops at the end" {
   expect state.replay == app.Replay { minute: 12, is_playing: false }
 }
 
+test "a replay runs on to a spot fire that starts after the first fire has stopped" {
+  var state = App.new(Board.new(fixtures.long_lane("spot: 40 7,1"), []))
+  var session = ui.Session.new((80, 24))
+  (minute, row) = each((39, "==. . #1"), (40, "==. ^^#1"), (58, "==^^. #1"))
+  session.send_keys("p" + "]".repeat(minute))
+  expect render(edit session, edit state).text().contains(each("Minute {minute}\n", row))
+}
+
 test "two crews together can contain the practice fire" {
   tractor = "k 2{"k".repeat(6)} {"j".repeat(7)}"
   grader = "{"k".repeat(8)} 1kkkk{"h".repeat(8)} k{"l".repeat(14)}"
