@@ -77,6 +77,10 @@ pub fn report(shown: Board) -> Text {
     opening.add("\nAt minute {change.minute} the wind changes to {change.wind.label()} km/h.")
   }
 
+  for spot in shown.drill.spots {
+    opening.add("\nAt minute {spot.minute} embers land at {spot.cell.label()}.")
+  }
+
   unopposed = verdict.damage(shown.drill, outcome.play(shown.drill, []))
   var burnt = "{damage_text(shown)}\nWith no plan it burns {losses(unopposed)}."
   var stretches = List.filled_by(shown.stretches.size, index => stretch_text(shown, index))

@@ -1,5 +1,5 @@
 import ./exercise { Exercise }
-import ./fixtures { at, drawn, drill_on, fenced_plan, lane, random_plan }
+import ./fixtures { at, drawn, drill_on, fenced_plan, lane, long_lane, random_plan }
 import ./grid { Cell }
 import ./model { Night }
 
@@ -96,6 +96,10 @@ test "the whole debriefing matches the model's night" (seed: u64) {
     lines.push("At minute {change.minute} the wind changes to {wind}.")
   }
 
+  for spot in drill.spots {
+    lines.push("At minute {spot.minute} embers land at {place(spot.cell)}.")
+  }
+
   lines += [
     "",
     "Burnt: {expected_losses(night)}.",
@@ -140,6 +144,7 @@ test "the fenced plans often get each thing that a debriefing can say" {
     "doesn't finish",
     "cuts off the way in",
     "it needs until",
+    "embers land",
     "change the plan passes",
     "change the plan fails",
     "change it is cleared",
@@ -189,4 +194,36 @@ test "an empty plan's debriefing lists the changes in time order, and compares n
   expect text.lines()[2..4]
     == ["At minute 7 the wind changes to E 20 km/h.", "At minute 9 the wind changes to W 30 km/h."]
   expect not text.contains("With no wind change")
+}
+
+test "spot fires are listed in time order, under the wind changes" {
+  drill = long_lane("spot: 40 6,1\nspot: 5 4,1\nchange: 7 E 20")
+  expect report(Board.new(drill, [])).lines() == [
+    "Lane: NO PLAN YET",
+    "Wind from W 10 km/h, margin 5 min.",
+    "At minute 7 the wind changes to E 20 km/h.",
+    "At minute 5 embers land at 4,1.",
+    "At minute 40 embers land at 6,1.",
+    "",
+    "Burnt: 6 ha, 0 houses.",
+    "The fire runs off the map.",
+    "With no plan it burns 6 ha, 0 houses.",
+  ]
+}
+
+test "every spot fire has its line, even a repeat or one that does nothing" {
+  drill = long_lane("spot: 30 3,1\nspot: 5 8,1\nspot: 5 4,1\nspot: 5 4,1")
+  expect report(Board.new(drill, [])).lines()[2..7] == [
+    "At minute 5 embers land at 8,1.",
+    "At minute 5 embers land at 4,1.",
+    "At minute 5 embers land at 4,1.",
+    "At minute 30 embers land at 3,1.",
+    "",
+  ]
+}
+
+test "the plan with no wind change still has its spot fires" {
+  drill = long_lane("change: 1440 E 20\nspot: 40 7,1")
+  expect report(Board.new(drill, [drawn(0, at(3, 0), "", "EEEE")]))
+    .contains("With no wind change the plan passes, and the fire burns 5 ha, 0 houses.")
 }

@@ -230,9 +230,11 @@ test "--report prints the debriefing of a saved plan" with scenarios {
   })
 }
 
+// The keys for README.md's two stretches.
+const tractor: Text = "k 2{"k".repeat(6)} {"j".repeat(7)}"
+const grader: Text = "{"k".repeat(8)} 1kkkk{"h".repeat(8)} k{"l".repeat(14)}"
+
 test "a saved plan keeps the change that turns its flank into the head" with scenarios {
-  tractor = "k 2{"k".repeat(6)} {"j".repeat(7)}"
-  grader = "{"k".repeat(8)} 1kkkk{"h".repeat(8)} k{"l".repeat(14)}"
   with_machine(() => {
     write_file("map.txt", map_file.practice_map.replace("map:", "change: 25 SW 45\nmap:"))
     process = start_showing("plan.json --map map.txt", "NO PLAN YET")
@@ -255,6 +257,33 @@ test "a saved plan keeps the change that turns its flank into the head" with sce
       "",
       "B (Grader) is never finished: it needs until minute 42, and the fire is at 15,4 by minute 38.",
       "With no wind change it is cleared from minute 16 to 42, with 4 min to spare. Its retreat has 50 min to spare at 10,4.",
+    ]
+  })
+}
+
+test "a saved plan keeps the spot fire behind its line" with scenarios {
+  (minute, headline, retreat) = each(
+    (30, "PLAN FAILS", "8 min to spare at 23,3, which lacks the margin"),
+    (50, "PLAN PASSES", "28 min to spare at 23,3"),
+  )
+  with_machine(() => {
+    write_file("map.txt", "spot: {minute} 20,8\n" + map_file.practice_map)
+    process = start_showing("plan.json --map map.txt", "NO PLAN YET")
+    press(process, tractor + grader + "d", "At minute {minute} embers land at 20,8.")
+    expect quit(process) == 0
+    write_file("map.txt", map_file.practice_map)
+    expect run_command("plan.json --report").stdout.lines() == [
+      "Wombat Flat: {headline}",
+      "Wind from W 20 km/h, margin 10 min.",
+      "At minute {minute} embers land at 20,8.",
+      "",
+      "Burnt: 383 ha, 3 houses.",
+      "The fire runs off the map.",
+      "With no plan it burns 403 ha, 3 houses.",
+      "",
+      "A (Tractor) is cleared from minute 2 to 23, with 26 min to spare. Its retreat has 26 min to spare at 18,9.",
+      "",
+      "B (Grader) is cleared from minute 16 to 42, with 4 min to spare. Its retreat has {retreat}.",
     ]
   })
 }
