@@ -21,9 +21,9 @@ stretches = [
 ]
 
 
-def debrief(changes):
+def debrief(events):
     with open("plan.json", "w") as file:
-        text = "\n".join(changes + settings + ["".join(row) for row in rows])
+        text = "\n".join(events + settings + ["".join(row) for row in rows])
         json.dump({"map": text, "stretches": stretches}, file)
     return subprocess.check_output([os.environ["PROGRAM"], "plan.json", "--report"], text=True)
 
@@ -38,3 +38,10 @@ assert debrief([]) == report
 gusty = debrief([f"change: {minute} W {10 + minute % 2}" for minute in range(1440, 0, -1)])
 assert gusty.count("the wind changes to") == 1440, gusty
 assert f"With no wind change the plan fails, and the fire burns {burnt}" in gusty, gusty
+
+# Embers in every cell, safe ground included, at all sorts of minutes.
+cells = [(x, y) for y in range(side) for x in range(side)]
+shower = debrief([f"spot: {1 + (x * 37 + y * 101) % 1440} {x + 1},{y + 1}" for x, y in cells])
+minutes = [int(line.split()[2]) for line in shower.splitlines() if "embers land" in line]
+assert len(minutes) == len(cells) and minutes == sorted(minutes), len(minutes)
+assert f"Burnt: {burnt}" in shower and shower.count("is never finished") == lines, shower[-9000:]
