@@ -69,6 +69,7 @@ pub fn route(drill: Exercise, from: Cell, to: Cell) -> List<Cell>? {
 
   var cells = List<Cell>(), cell = to, minute = try arrivals.get(to)
   while cell != from {
+    decreases minute
     invariant arrivals.get(cell) == minute
     invariant cell == to or not flood.is_beyond(arrivals, to, minute)
     invariant arrivals.get(to) == minute + total_minutes(drill, cells.reversed())

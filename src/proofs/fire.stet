@@ -28,7 +28,7 @@ pub proof fn is_soonest(
   arrivals: Arrivals,
 ) {
   require could_happen(drill, firebreaks, other)
-  require is_never_held_up(drill, firebreaks, arrivals), arrivals.get(drill.ignition) == 0
+  require is_never_held_up(drill, firebreaks, arrivals), is_lit(drill, arrivals)
 
   claim flood.is_no_later(other, arrivals)
 
@@ -45,7 +45,7 @@ proof fn is_soonest_until(
   until: Int,
 ) {
   require could_happen(drill, firebreaks, other)
-  require is_never_held_up(drill, firebreaks, arrivals), arrivals.get(drill.ignition) == 0
+  require is_never_held_up(drill, firebreaks, arrivals), is_lit(drill, arrivals)
 
   claim every cell, minute in other {
     if minute <= until { arrivals.get(cell) is some(sooner) and sooner <= minute }
@@ -57,16 +57,25 @@ proof fn is_soonest_until(
   }
 }
 
-// The exercises have one map, and a crossing that ends by this minute in either does so in both.
+// The exercises have one map and the same embers until this minute, and a crossing that ends by
+// then in either does so in both.
 pub spec fn spread_alike(drill: Exercise, other: Exercise, until: Int) -> Bool {
-  drill.rows == other.rows and drill.ignition == other.ignition and every still_air: Pace {
-    every way: Direction {
-      every start: Int {
-        min(crossing_end(drill.wind, drill.changes, still_air, way, start), until + 1)
-          == min(crossing_end(other.wind, other.changes, still_air, way, start), until + 1)
+  drill.rows == other.rows
+    and drill.ignition == other.ignition
+    and every spot in drill.spots {
+      spot.minute > until or has_embers(other, spot.cell, spot.minute)
+    }
+    and every spot in other.spots {
+      spot.minute > until or has_embers(drill, spot.cell, spot.minute)
+    }
+    and every still_air: Pace {
+      every way: Direction {
+        every start: Int {
+          min(crossing_end(drill.wind, drill.changes, still_air, way, start), until + 1)
+            == min(crossing_end(other.wind, other.changes, still_air, way, start), until + 1)
+        }
       }
     }
-  }
 }
 
 pub proof fn crossings_agree_before(drill: Exercise, without: Exercise, index: Size) {
@@ -106,7 +115,7 @@ pub proof fn follows(
   now: Int,
 ) {
   require spread_alike(drill, other, now), could_happen(drill, firebreaks, leader)
-  require is_never_held_up(other, other_firebreaks, follower), follower.get(other.ignition) == 0
+  require is_never_held_up(other, other_firebreaks, follower), is_lit(other, follower)
   require every cell, minute in leader {
     if minute < now {
       follower.get(cell) == minute and (firebreaks.has(cell) or not other_firebreaks.has(cell))

@@ -12,7 +12,7 @@ spec fn is_played(drill: Exercise, stretches: [Stretch], played: Outcome) -> Boo
       played.holds[i] == is_finished(played.jobs, played.arrivals, i)
     }
     and are_held(stretches, played.holds, played.firebreaks)
-    and played.arrivals.get(drill.ignition) == 0
+    and fire.is_lit(drill, played.arrivals)
     and fire.could_happen(drill, played.firebreaks, played.arrivals)
     and fire.is_never_held_up(drill, played.firebreaks, played.arrivals)
 }
