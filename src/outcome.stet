@@ -125,9 +125,38 @@ pub proof fn alters_nothing_sooner(
 
   if play(drill, stretches) returns changed and play(without, stretches) returns unchanged {
     // The crews do the same on both nights, and so does each crossing until the change.
-    timetable.ignores_changes(drill, without, stretches)
+    timetable.ignores_the_fire(drill, without, stretches)
     fire.crossings_agree_before(drill, without, index)
     nights_agree(drill, without, stretches, changed, unchanged, drill.changes[index].minute)
+  }
+}
+
+// **A spot fire alters nothing before its minute, and never makes the fire later anywhere,** for
+// any plan, and whatever the wind changes and the other spot fires.
+pub proof fn embers_only_hasten(
+  drill: Exercise,
+  without: Exercise,
+  index: Size,
+  stretches: [Stretch],
+) {
+  require index < drill.spots.size, without.spots == drill.spots.without(index)
+  require without == Exercise { ..drill, spots: without.spots }
+  require plan.are_workable(drill, stretches), plan.are_workable(without, stretches)
+  require timetable.jobs(drill, stretches) returns _, timetable.jobs(without, stretches) returns _
+
+  claim if play(drill, stretches) returns spotted and play(without, stretches) returns unspotted {
+    agree_until(spotted.arrivals, unspotted.arrivals, drill.spots[index].minute - 1)
+      and flood.is_no_later(unspotted.arrivals, spotted.arrivals)
+  }
+
+  if play(drill, stretches) returns spotted and play(without, stretches) returns unspotted {
+    timetable.ignores_the_fire(drill, without, stretches)
+    nights_agree(drill, without, stretches, spotted, unspotted, drill.spots[index].minute - 1)
+    prove every cell, minute in unspotted.arrivals {
+      spotted.arrivals.get(cell) is some(sooner) and sooner <= minute
+    } by {
+      keeps_up(without, drill, stretches, unspotted, spotted, minute)
+    }
   }
 }
 

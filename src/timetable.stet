@@ -242,10 +242,10 @@ pub fn position(drill: Exercise, all_jobs: [Job], crew: Size, minute: Int) -> Ce
   visits.last_where(visit => visit.from <= minute)?.cell else panic("a timetable has no gaps")
 }
 
-// Crews keep their timetables and ways in, whatever the wind changes to.
-pub proof fn ignores_changes(drill: Exercise, other: Exercise, stretches: [Stretch]) {
+// Crews keep their timetables and ways in, whatever the wind changes to and wherever embers land.
+pub proof fn ignores_the_fire(drill: Exercise, other: Exercise, stretches: [Stretch]) {
   require plan.are_workable(drill, stretches), plan.are_workable(other, stretches)
-  require other == Exercise { ..drill, changes: other.changes }
+  require other == Exercise { ..drill, changes: other.changes, spots: other.spots }
 
   claim jobs(drill, stretches) == jobs(other, stretches)
 }

@@ -57,16 +57,13 @@ proof fn is_soonest_until(
   }
 }
 
-// The exercises have one map and the same embers until this minute, and a crossing that ends by
-// then in either does so in both.
-pub spec fn spread_alike(drill: Exercise, other: Exercise, until: Int) -> Bool {
+// Until this minute, `other` spreads at least as well as `drill`. They have one map, `other` has
+// all of `drill`'s embers so far, and a crossing that ends by then in either does so in both.
+pub spec fn is_matched(drill: Exercise, other: Exercise, until: Int) -> Bool {
   drill.rows == other.rows
     and drill.ignition == other.ignition
     and every spot in drill.spots {
       spot.minute > until or has_embers(other, spot.cell, spot.minute)
-    }
-    and every spot in other.spots {
-      spot.minute > until or has_embers(drill, spot.cell, spot.minute)
     }
     and every still_air: Pace {
       every way: Direction {
@@ -82,7 +79,8 @@ pub proof fn crossings_agree_before(drill: Exercise, without: Exercise, index: S
   require index < drill.changes.size, without.changes == drill.changes.without(index)
   require without == Exercise { ..drill, changes: without.changes }
 
-  claim spread_alike(drill, without, drill.changes[index].minute)
+  claim is_matched(drill, without, drill.changes[index].minute)
+  claim is_matched(without, drill, drill.changes[index].minute)
 
   until = drill.changes[index].minute
   prove every still_air: Pace {
@@ -104,7 +102,7 @@ pub spec fn keeps_up_until(leader: Arrivals, follower: Arrivals, until: Int) -> 
   }
 }
 
-// Every cell that has burnt in one fire burnt then in the other, so that gets as far by `now`.
+// Every cell that has burnt in one fire burnt as soon in the other, so that gets as far by `now`.
 pub proof fn follows(
   drill: Exercise,
   other: Exercise,
@@ -114,13 +112,14 @@ pub proof fn follows(
   follower: Arrivals,
   now: Int,
 ) {
-  require spread_alike(drill, other, now), could_happen(drill, firebreaks, leader)
+  require is_matched(drill, other, now), could_happen(drill, firebreaks, leader)
   require is_never_held_up(other, other_firebreaks, follower), is_lit(other, follower)
+  require keeps_up_until(leader, follower, now - 1)
   require every cell, minute in leader {
-    if minute < now {
-      follower.get(cell) == minute and (firebreaks.has(cell) or not other_firebreaks.has(cell))
-    }
+    if minute < now and other_firebreaks.has(cell) { firebreaks.has(cell) }
   }
 
   claim keeps_up_until(leader, follower, now)
+
+  crossings_keep_order(other)
 }

@@ -1,5 +1,6 @@
-// Why two nights are the same for as long as their crossings are. A stretch that stops the fire was
-// finished before the fire got there, so whether it holds never depends on what comes later.
+// Why one night's fire keeps up with another's for as long as it has the same crossings and all of
+// its embers. A stretch that stops the fire was finished before the fire got there, so whether it
+// holds never depends on what comes later.
 part of outcome
 
 // What `play` claims of its result.
@@ -19,12 +20,12 @@ spec fn is_played(drill: Exercise, stretches: [Stretch], played: Outcome) -> Boo
 
 proof fn stays_ahead(job: Job, stretch: Stretch, a: Arrivals, b: Arrivals, until: Int) {
   require timetable.carries_out(job, stretch), job.finish <= until
-  require agree_until(a, b, until), is_ahead(job, b)
+  require fire.keeps_up_until(a, b, until), is_ahead(job, b)
 
   claim is_ahead(job, a)
 }
 
-// A firebreak that the fire has reached in one night is a firebreak in the other.
+// A firebreak that the quicker fire has reached is a firebreak against the slower one too.
 proof fn shares_firebreak(
   drill: Exercise,
   other: Exercise,
@@ -35,7 +36,7 @@ proof fn shares_firebreak(
   cell: Cell,
 ) {
   require is_played(drill, stretches, a), is_played(other, stretches, b), a.jobs == b.jobs
-  require agree_until(a.arrivals, b.arrivals, until)
+  require fire.keeps_up_until(a.arrivals, b.arrivals, until)
   require b.firebreaks.has(cell), b.arrivals.get(cell) is some(minute) and minute <= until
 
   claim a.firebreaks.has(cell)
@@ -53,7 +54,7 @@ proof fn shares_firebreak(
   }
 }
 
-// If the nights agree until the minute before, then what `a` reaches now, `b` has reached too.
+// For as long as `other` matches `drill`, whatever its fire reaches, `other`'s has reached too.
 proof fn keeps_up(
   drill: Exercise,
   other: Exercise,
@@ -63,17 +64,20 @@ proof fn keeps_up(
   now: Int,
 ) {
   require is_played(drill, stretches, a), is_played(other, stretches, b), a.jobs == b.jobs
-  require fire.spread_alike(drill, other, now), agree_until(a.arrivals, b.arrivals, now - 1)
+  require fire.is_matched(drill, other, now)
 
   claim fire.keeps_up_until(a.arrivals, b.arrivals, now)
 
-  prove every cell, minute in a.arrivals {
-    if minute < now and b.firebreaks.has(cell) { a.firebreaks.has(cell) }
-  } by {
-    shares_firebreak(drill, other, stretches, a, b, now - 1, cell)
-  }
+  if now >= 0 {
+    keeps_up(drill, other, stretches, a, b, now - 1)
+    prove every cell, minute in a.arrivals {
+      if minute < now and b.firebreaks.has(cell) { a.firebreaks.has(cell) }
+    } by {
+      shares_firebreak(drill, other, stretches, a, b, now - 1, cell)
+    }
 
-  fire.follows(drill, other, a.firebreaks, b.firebreaks, a.arrivals, b.arrivals, now)
+    fire.follows(drill, other, a.firebreaks, b.firebreaks, a.arrivals, b.arrivals, now)
+  }
 }
 
 proof fn nights_agree(
@@ -85,13 +89,10 @@ proof fn nights_agree(
   until: Int,
 ) {
   require is_played(drill, stretches, a), is_played(other, stretches, b), a.jobs == b.jobs
-  require fire.spread_alike(drill, other, until)
+  require fire.is_matched(drill, other, until), fire.is_matched(other, drill, until)
 
   claim agree_until(a.arrivals, b.arrivals, until)
 
-  if until >= 0 {
-    nights_agree(drill, other, stretches, a, b, until - 1)
-    keeps_up(drill, other, stretches, a, b, until)
-    keeps_up(other, drill, stretches, b, a, until)
-  }
+  keeps_up(drill, other, stretches, a, b, until)
+  keeps_up(other, drill, stretches, b, a, until)
 }
