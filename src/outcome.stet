@@ -150,6 +150,8 @@ pub proof fn embers_only_hasten(
   }
 
   if play(drill, stretches) returns spotted and play(without, stretches) returns unspotted {
+    // The crews do the same on both nights. The embers differ only from the spot fire's minute, and
+    // then the night with it still has all of the other's.
     timetable.ignores_the_fire(drill, without, stretches)
     nights_agree(drill, without, stretches, spotted, unspotted, drill.spots[index].minute - 1)
     prove every cell, minute in unspotted.arrivals {

@@ -172,8 +172,6 @@ pub fn judge(drill: Exercise, stretches: [Stretch]) -> Verdict uses nothing {
   played = outcome.play(drill, stretches)
   var problems = List<Problem?>()
   for index in 0..stretches.size {
-    invariant problems.size == index
-
     // Without this, the claim about `passes` takes a long search.
     invariant every i in 0..index {
       (problems[i] is none) == is_sound(drill, stretches, played, i)
