@@ -307,3 +307,104 @@ test "a plan from an earlier version keeps its minutes" with scenarios {
       == CommandResult { exit_code: 0, stdout: old_debriefing }
   })
 }
+
+type Ending = quit | ctrl_c | sigterm | hang_up
+
+fn end(process: HostProcess, ending: Ending) {
+  match ending {
+    :quit => process.type_text("q")
+    :ctrl_c => process.type_text("\x03")
+    :sigterm => process.signal(:term)
+    :hang_up => process.signal(:hup)
+  }
+}
+
+// A member who has drawn README.md's plan, and left it open.
+fn with_two_stretches(path: Str) -> HostProcess {
+  process = start_showing(path, "NO PLAN YET")
+  press(process, tractor + grader, "Burnt: 141 ha")
+  scenarios.wait(1s)
+  process
+}
+
+fn report_on(path: Str) -> Text { run_command("{path} --report").stdout }
+
+fn has_two_stretches(path: Str) -> Bool {
+  report = report_on(path)
+  report.contains("PLAN PASSES") and report.contains("Burnt: 141 ha")
+}
+
+fn has_only_tractor(path: Str) -> Bool {
+  report = report_on(path)
+  report.contains("A (Tractor)") and not report.contains("B (")
+}
+
+// What's left on the terminal once the full screen has gone.
+fn last_words(process: HostProcess) -> Text {
+  process.terminal_output().cut_text("\x1b[?1049l").1 else panic("it's still on the screen")
+}
+
+test "a saved plan that someone replaces goes to the first spare that's free" with scenarios {
+  is_taken = each(false, true)
+  with_machine(() => {
+    if is_taken { write_file("team.json.spare1", "last week's") }
+    first = with_two_stretches("team.json")
+    second = start_showing("team.json", "PLAN PASSES")
+    second.type_text("xx")
+    expect quit(second) == 0 and quit(first) == 1
+    spare = if is_taken { "team.json.spare2" } else { "team.json.spare1" }
+    expect last_words(first).contains(spare) and not last_words(first).contains("stretches")
+    expect report_on("team.json").contains("NO PLAN YET") and has_two_stretches(spare)
+    if is_taken { expect read_file("team.json.spare1") == "last week's" }
+  })
+}
+
+test "a saved plan that's deleted is written again, with no message" with scenarios {
+  with_machine(() => {
+    process = with_two_stretches("team.json")
+    scenarios.remove_file("team.json")
+    expect quit(process) == 0 and last_words(process) == ""
+    expect has_two_stretches("team.json") and read_file("team.json.spare1") is none
+  })
+}
+
+test "a member who only looks leaves nothing behind" with scenarios {
+  with_machine(() => {
+    expect quit(with_two_stretches("team.json")) == 0
+    looker = start_showing("team.json", "PLAN PASSES")
+    press(looker, "kkhp]", "Minute 1")
+    third = start_showing("team.json", "PLAN PASSES")
+    third.type_text("\tx")
+    expect quit(third) == 0 and quit(looker) == 0 and last_words(looker) == ""
+    expect has_only_tractor("team.json") and read_file("team.json.spare1") is none
+  })
+}
+
+test "a plan marked NOT SAVED goes to a spare, however the program ends" with scenarios {
+  ending = each(Ending.all)
+  with_machine(() => {
+    first = start_showing("team.json", "NO PLAN YET")
+    second = start_showing("team.json", "NO PLAN YET")
+    first.type_text(tractor)
+    scenarios.wait(1s)
+    press(second, tractor + grader, "NOT SAVED")
+    end(second, ending)
+    expect second.wait_for_exit(10s) is not none
+    expect has_only_tractor("team.json") and has_two_stretches("team.json.spare1")
+  })
+}
+
+test "a plan whose folder has gone is printed" with scenarios {
+  with_machine(() => {
+    scenarios.main_host().run_function(() => io.make_folders("night"))
+    process = with_two_stretches("night/team.json")
+    scenarios.main_host().run_function(() => io.remove_tree("night"))
+    expect quit(process) == 1
+    [printed, message] = last_words(process).lines() else panic("expected a plan and a message")
+    expect message
+      == "firebreak: can't save the plan, so it's printed above, to paste into a file: "
+        + `"night/team.json": no such file or folder`
+    write_file("pasted.json", printed)
+    expect has_two_stretches("pasted.json")
+  })
+}
