@@ -1,6 +1,7 @@
 // Most of these tests run the real main, several times on one simulated machine.
 import random
 import system { FakeDisk }
+import unix
 import extra/tui
 import server/scenarios {
   CommandResult, HostProcess, becomes_true, read_file, run_command, start_command, write_file,
@@ -339,9 +340,11 @@ fn has_only_tractor(path: Str) -> Bool {
   report.contains("A (Tractor)") and not report.contains("B (")
 }
 
+const leaves_screen = "\x1b[?1049l"
+
 // What's left on the terminal once the full screen has gone.
 fn last_words(process: HostProcess) -> Text {
-  process.terminal_output().cut_text("\x1b[?1049l").1 else panic("it's still on the screen")
+  process.terminal_output().cut_text(leaves_screen).1 else panic("it's still on the screen")
 }
 
 test "a saved plan that someone replaces goes to the first spare that's free" with scenarios {
@@ -406,5 +409,183 @@ test "a plan whose folder has gone is printed" with scenarios {
         + `"night/team.json": no such file or folder`
     write_file("pasted.json", printed)
     expect has_two_stretches("pasted.json")
+  })
+}
+
+// These are few, so that someone else often saves the very plan that the member has.
+table Drawing | crew: Size? | keys: Str {
+  empty       | none        | "x"
+  quick       | 0           | "x 1 "
+  slow        | 1           | "x 2 "
+}
+
+fn Drawing.saved(self, wind: Str = "N 0") -> Saved {
+  stretches: List<Stretch> = if @crew is some(crew) {
+    [fixtures.drawn(crew, fixtures.at(5, 0), "")]
+  } else {
+    []
+  }
+
+  Saved { map: fixtures.map_text("*....@", wind), stretches }
+}
+
+// What someone else does to the file.
+type Meddling =
+  | save(Drawing)
+  | save_by_hand(Drawing)
+  | save_on_other_map(Drawing)
+  | scribble
+  | delete
+
+fn Meddling.contents(self) -> Text? {
+  match self {
+    :save(drawing) => json.encode(drawing.saved())
+    :save_by_hand(drawing) => json.encode(drawing.saved()) + "\n"
+    :save_on_other_map(drawing) => json.encode(drawing.saved(wind: "W 90"))
+    :scribble => "shopping"
+    :delete => none
+  }
+}
+
+fn meddle(meddling: Meddling) {
+  if meddling.contents() is some(text) { return write_file("plan.json", text) }
+  if read_file("plan.json") is not none { scenarios.remove_file("plan.json") }
+}
+
+type Step = draw(Drawing) | look | pause | other(Meddling)
+
+fn holds_drawing(path: Str, drawing: Drawing) -> Bool {
+  contents = read_file(path) else return false
+  (json.decode_saved<Saved>(contents) == drawing.saved()) catch _ { false }
+}
+
+test "whatever is done to its file, a changed plan ends up in one, and displaces nothing" (
+  opened: Drawing?,
+  steps: [Step; 5],
+  is_taken: [Bool; 2],
+  ending: Ending,
+) with scenarios {
+  with_machine(() => {
+    var spares: List<Text?> = [none, none, none]
+    for index in 0..2 {
+      if not is_taken[index] { continue }
+      spares[index] = "last week's"
+      write_file("plan.json.spare{index + 1}", "last week's")
+    }
+
+    var drawing = opened else :empty, has_changed = false
+    var last_meddling: Meddling = if opened is none { :delete } else { :save(drawing) }
+    var had: List<Drawing> = if opened is none { [] } else { [drawing] }
+    meddle(last_meddling)
+    process = start_showing("plan.json --map map.txt", "Wind from")
+    for step in steps {
+      match step {
+        :draw(next) => {
+          process.type_text(next.keys)
+          has_changed = has_changed or drawing != :empty or next != :empty
+          drawing = next
+          had.push(next)
+        }
+        :look => process.type_text("hlm\t")
+        :pause => scenarios.wait(2 * program.save_interval)
+        :other(meddling) => {
+          meddle(meddling)
+          last_meddling = meddling
+        }
+      }
+
+      scenarios.wait(10ms)
+    }
+
+    end(process, ending)
+    exit_code = process.wait_for_exit(10s) else panic("it didn't end")
+
+    // Nobody could tell someone else's save from the member's own, if it's of a plan that they had.
+    may_write =
+      has_changed and (last_meddling is :delete or last_meddling is :save(same) and had.has(same))
+    if not may_write { expect read_file("plan.json") == last_meddling.contents() }
+    if has_changed and last_meddling is :delete { expect holds_drawing("plan.json", drawing) }
+
+    needs_spare = has_changed and not holds_drawing("plan.json", drawing)
+    if needs_spare {
+      free = spares.find(none) else panic("the last is never taken")
+      spares[free] = json.encode(drawing.saved())
+      expect last_words(process).lines() is [line] and line.contains("plan.json.spare{free + 1}")
+    } else {
+      expect last_words(process) == ""
+    }
+
+    expect List.filled_by(3, index => read_file("plan.json.spare{index + 1}")) == spares
+    expect exit_code == match ending {
+      :quit => if needs_spare { 1 } else { 0 }
+      :ctrl_c => if needs_spare { 1 } else { 130 }
+      :sigterm => 143
+      :hang_up => 129
+    }
+  })
+}
+
+test "members who all end at once each keep their plan, even on a slow disk" with scenarios {
+  (ending, delay) = (each(Ending.all), each(5ms, 400ms))
+  with_machine(() => {
+    members = List.filled_by(4, _ => start_showing("plan.json --map map.txt", "NO PLAN YET"))
+    for index, member in members { member.type_text("{"h".repeat(index)} ") }
+    scenarios.wait(10ms)
+    scenarios.set_disk_fault(:slow(delay))
+    for member in members { end(member, ending) }
+    expect members.all(member => member.wait_for_exit(5m) is not none)
+    scenarios.set_disk_fault(:ok)
+    kept = ["", ".spare1", ".spare2", ".spare3"].filter_map(name => read_file("plan.json{name}"))
+    for index in 0..4 {
+      expect kept.any(text => json.decode_saved<Saved>(text).stretches == plan_at(5 - index))
+    }
+  })
+}
+
+test "a signal during the last save doesn't cut it short" with scenarios {
+  (ending, signal) = (each(Ending.all), each(unix.SignalKind.int, :term, :hup))
+  with_machine(() => {
+    process = start_showing("plan.json --map map.txt", "NO PLAN YET")
+    meddle(:scribble)
+    press(process, Drawing.quick.keys, "NOT SAVED")
+    scenarios.set_disk_fault(:slow(50ms))
+    end(process, ending)
+    scenarios.wait_for(5s, () => process.terminal_output().contains(leaves_screen))
+    process.signal(signal)
+    expect process.wait_for_exit(1m) is not none
+    expect holds_drawing("plan.json.spare1", :quick)
+  })
+}
+
+test "a plan is in a file or printed, wherever the disk fails in the last save" with scenarios {
+  (meddling, steps) = (each(Meddling.delete, :scribble), each(0..16))
+  with_machine(() => {
+    process = start_showing("plan.json --map map.txt", "NO PLAN YET")
+    process.type_text(Drawing.quick.keys)
+    scenarios.wait(1s)
+    meddle(meddling)
+    scenarios.set_disk_fault(:error_after(steps), optional: true)
+    exit_code = quit(process)
+    scenarios.set_disk_fault(:ok)
+    words = last_words(process)
+    if holds_drawing("plan.json", :quick) {
+      expect exit_code == 0 and words == ""
+    } else if words.contains("plan.json.spare1") {
+      expect exit_code == 1 and holds_drawing("plan.json.spare1", :quick)
+    } else {
+      expect exit_code == 1 and words.contains(json.encode(Drawing.quick.saved()))
+    }
+  })
+}
+
+test "a file that can't be written is left alone, and gets a spare" with scenarios {
+  with_machine(() => {
+    meddle(:save(:quick))
+    process = start_showing("plan.json", "A (Quick)")
+    scenarios.main_host().edit_disk((edit disk) => disk.denied = ["plan.json"])
+    press(process, Drawing.slow.keys, "NOT SAVED")
+    expect quit(process) == 1
+    scenarios.main_host().edit_disk((edit disk) => disk.denied = [])
+    expect holds_drawing("plan.json", :quick) and holds_drawing("plan.json.spare1", :slow)
   })
 }
