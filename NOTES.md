@@ -9,7 +9,7 @@
 3. A plan fails if a crew's retreat lacks the instructor's margin anywhere along it.
 4. No plan passes that has a crew in a cell when the fire is there.
 5. The same plan always gives the same arrival minutes.
-6. A saved plan is never lost or half written, and the debriefing shows the plan that was drawn.
+6. A member's plan is never half written, or lost without their being told, and saving it never replaces anyone else's. The debriefing shows the plan that was drawn.
 7. The fire never reaches safe ground, even if embers land there.
 8. A plan with a gap, or a step into water or off the map, is refused.
 9. The colors, the sidebar and the debriefing agree with the verdict and its minutes.
@@ -48,6 +48,9 @@
 - A replay shows crews where the plan would have them, even after the fire has beaten them. Of several in one cell, it shows the last.
 - When the fire cuts off a way in, the debriefing names the cell where the crew would be latest, which may not be the first where it meets the fire.
 - A plan's file holds its own copy of the map, and a different `--map` is refused, even if only its comments or line endings differ. A new plan has no file until it changes. What's half drawn is saved too, but what could be undone isn't.
-- If a change can't be saved, as when someone else has changed the file, the screen says so and the save is tried again. If it still fails at the end, the plan is printed and the exit code is 1.
-- If someone else changes or deletes the file after a member's last save, the member is only told when they next change their plan, and a deleted file is then written again. If they just quit, nothing is said or printed.
+- If a change can't be saved, as when someone else has changed the file, the screen says so and the save is tried again.
+- If someone else changes or deletes the file after a member's last save, that's only noticed when they next change their plan, or when the program ends. A spare is only written at the end.
+- A member who changes their plan and then undoes it has still changed it. A file holds their plan if it has the same map and stretches, whoever wrote it and however it's laid out.
+- A spare's number is taken if anything has that name, even a folder or a broken link, or if someone else is writing to it. If the plan's name is a link, the spare goes beside the link.
+- Ctrl-C, SIGTERM and a closed terminal can't cut the last save short, however slow the disk is. If a signal ended the screen, the program exits by that signal, even after a spare or a printed plan.
 - A map's wind is 0 to 400 km/h, its margin 0 to 1440 minutes, and a crew's pace 1 to 1440 minutes a cell. A wind change is at minute 1 to 1440, and no two share a minute. A spot fire that's off the map is only reported once the rest of the file is right. Lines that start with `#` before `map:` are comments.

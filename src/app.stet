@@ -16,6 +16,8 @@ pub data App {
   board: Frozen<Board>,
   // Earlier plans, for undo.
   history: List<Frozen<List<Stretch>>> = [],
+  // Whether the plan has ever changed since it was opened, even if that was undone.
+  has_changed: Bool = false,
   cursor: Cell,
   pen: Pen = :lifted,
   // A position in the plan. It's none only while the plan is empty.
@@ -43,6 +45,7 @@ fn App.change(edit self, apply: fn(edit List<Stretch>)) -> ignorable Bool {
     return false
   }
 
+  if changed.stretches != @board.stretches { @has_changed = true }
   @board = Frozen.of(changed)
   true
 }

@@ -5,8 +5,10 @@ import cli
 import io
 import printf
 import screen_io { ScreenIo }
+import sockets
 import system
 import terminal
+import unix
 import extra/term_ui as ui
 import ./app { App }
 import ./debrief
@@ -22,7 +24,7 @@ data Options {
 
 Options is cli.Cli { plan as "PLAN", map as "--map FILE" }
 
-// How long the program has to finish after a signal such as SIGTERM.
+// How long the screen has to close after a signal such as SIGTERM.
 const time_to_stop = 5s
 pub const save_interval = 250ms
 
@@ -38,8 +40,9 @@ fn autosave(path: Path, edit state: State) {
   }
 }
 
-// Takes over the terminal, runs the view until it ends, and then puts the terminal back.
-fn run_on_screen(path: Path, edit state: State) -> u8 {
+// Takes over the terminal, runs the view until it ends, and then puts the terminal back. Returns an
+// exit code, and any signal that ended it.
+fn run_on_screen(path: Path, edit state: State) -> (u8, unix.SignalKind?) {
   (ending, received) = terminal.full_screen(time_to_stop, screen => with ScreenIo = screen.io() {
     options = ui.Options { uses_mouse: false, uses_alt: false }
     ui.run(edit state, options, (edit draft, edit provider) => with ui.View = edit provider {
@@ -47,27 +50,44 @@ fn run_on_screen(path: Path, edit state: State) -> u8 {
       autosave(path, edit draft)
     })
   }) catch e {
-    return complain("can't use the terminal: {e}")
+    return (complain("can't use the terminal: {e}"), none)
   }
 
-  // If a signal stopped the program, it exits by that signal once main has returned.
-  if received is some(signal) { Signals.exit_with_signal(signal) }
   match ending {
-    :quit => 0
-    :interrupted => 130  // as a shell reports Ctrl-C
+    :quit => (0, received)
+    :interrupted => (130, received)  // as a shell reports Ctrl-C
   }
 }
 
-// The plan is saved however the screen ends.
+// A changed plan is saved however the screen ends.
 fn draw_and_save(path: Path, take opened: State) -> u8 {
   var state = opened
-  exit_code = run_on_screen(path, edit state)
-  state.file.save(path, state.app.board.stretches) catch e {
+
+  // These signals still end the screen, but can't cut short the save that follows.
+  sockets.ignore_signals([:int, :term, :hup, :quit], () => {
+    (screen_code, received) = run_on_screen(path, edit state)
+    exit_code = if save_at_end(path, edit state) is some(message) {
+      complain(message)
+    } else {
+      screen_code
+    }
+
+    // If a signal stopped the program, it exits by that signal once main has returned. This starts
+    // a time limit, so it comes after the save.
+    if received is some(signal) { Signals.exit_with_signal(signal) }
+    exit_code
+  })
+}
+
+// Returns what to tell the member, if their changes aren't in the plan's own file.
+fn save_at_end(path: Path, edit state: State) -> Text? {
+  if not state.app.has_changed { return none }
+  spare = state.file.save_or_spare(path, state.app.board.stretches) catch e {
     Console.print(state.file.contents_for(state.app.board.stretches))
-    return complain("can't save the plan, so it's printed above, to paste into a file: {e}")
+    return "can't save the plan, so it's printed above, to paste into a file: {e}"
   }
 
-  exit_code
+  spare.map(written => "can't save the plan in its own file, so it's in {written.display()}")
 }
 
 pub fn main() -> u8 {

@@ -9,6 +9,9 @@ import ./plan { Stretch }
 data Saved { map: Text, stretches: List<Stretch> }
 Saved is Json { is_saved = true }
 
+// How long to wait for someone else's save of the same file.
+const lock_wait = 1s
+
 pub data FileProblem { message: Text }
 
 pub type PlanFile {
@@ -70,7 +73,7 @@ pub fn PlanFile.save(edit self, path: Path, stretches: [Stretch]) {
   if @holds(stretches) { return }
   contents = @contents_for(stretches)
   @stored = none
-  io.update(path, wait: 1s, found => {
+  io.update(path, wait: lock_wait, found => {
     if found is some(bytes) and not @own_contents.any(own => own.bytes == bytes) {
       fail io.error(path, :changed)
     }
@@ -83,4 +86,43 @@ pub fn PlanFile.save(edit self, path: Path, stretches: [Stretch]) {
 
   @stored = copy stretches
   @own_contents = [contents]
+}
+
+// The last save, after which the plan is in its own file, or else in the spare that's returned. If
+// neither can be written, the failure is about its own file.
+pub fn PlanFile.save_or_spare(edit self, path: Path, stretches: [Stretch]) -> Path? {
+  @stored = none  // Someone may have replaced or deleted it since.
+  @save(path, stretches) catch e {
+    wanted = Saved { map: @map, stretches: copy stretches }
+    if plan_in(path) == wanted { return none }
+    return save_spare(path, json.encode(wanted)) catch _ { fail e }
+  }
+
+  none
+}
+
+// Returns none if no plan could be opened from there, for whatever reason.
+fn plan_in(path: Path) -> Saved? {
+  found = io.stat(path) catch _ { return none }
+  if found?.kind != :file { return none }  // Reading a pipe could wait forever.
+  json.decode_saved<Saved>(io.read(path)) catch _ { return none }
+}
+
+fn save_spare(path: Path, contents: Str) -> Path {
+  // **A spare never replaces anything.**
+  claim never uses files except [files.read, io.save_new]
+
+  var number = 0
+  loop {
+    number += 1
+    spare: Path = "{path}.spare{number}"
+    if io.stat_no_follow(spare) is not none { continue }
+    io.save_new(spare, contents, wait: lock_wait) catch e {
+      // Someone else has just taken that name, or is still writing to it.
+      if e.reason is :exists | :busy { continue }
+      fail e
+    }
+
+    return spare
+  }
 }

@@ -71,7 +71,7 @@ test "two members on one file don't overwrite each other" with scenarios {
     (winner, loser) = if is_first_saved { (first, second) } else { (second, first) }
     expect screen_of(loser).contains("NOT SAVED")
     expect quit(winner) == 0 and quit(loser) == 1
-    kept = (read_file("plan.json") else "") + loser.terminal_output()
+    kept = (read_file("plan.json") else "") + (read_file("plan.json.spare1") else "")
     expect kept.contains(`"crew":0`) and kept.contains(`"crew":1`)
   })
 }

@@ -52,3 +52,13 @@ for plan in [Path("team.json"), Path("../elsewhere/team.json")]:
         assert plan.read_text() == "someone else's"
         [stretch] = json.loads(spare.read_text())["stretches"]
         assert stretch["cells"] == [{"x": 17, "y": 14}], stretch
+        plan.unlink()
+
+# Looking for the plan in a pipe that has taken its place mustn't hold up the spare.
+plan = Path("piped.json")
+pid, terminal = start(plan)
+os.mkfifo("pipe")
+os.rename("pipe", plan)
+os.write(terminal, b"q")
+wait_for(terminal, b"piped.json.spare1")
+os.waitpid(pid, 0)
