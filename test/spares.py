@@ -7,17 +7,18 @@ import json
 import os
 import pty
 import signal
+import time
 from pathlib import Path
 
 signal.alarm(60)  # In case the program hangs.
 
 
-def start(plan):
+def start(plan, *options):
     """Returns the program's process id and terminal, once it shows that its plan isn't saved."""
     pid, terminal = pty.fork()
     if pid == 0:
         os.system("stty rows 24 columns 80")
-        os.execve(os.environ["PROGRAM"], ["firebreak", plan], {"TERM": "xterm"})
+        os.execve(os.environ["PROGRAM"], ["firebreak", plan, *options], {"TERM": "xterm"})
     wait_for(terminal, b"NO PLAN YET")
     plan.write_text("someone else's")
     os.write(terminal, b"k ")
@@ -62,3 +63,14 @@ os.rename("pipe", plan)
 os.write(terminal, b"q")
 wait_for(terminal, b"piped.json.spare1")
 os.waitpid(pid, 0)
+
+# Nor must keys that would take minutes to judge, on a vast map.
+rows = ["*" + "." * 299] + ["." * 300] * 298 + ["." * 299 + "@"]
+settings = ["name: Vast", "wind: W 10", "margin: 5", "crew: Grader, 2", "map:"]
+Path("vast.txt").write_text("\n".join(settings + rows))
+pid, terminal = start(Path("vast.json"), "--map", "vast.txt")
+os.write(terminal, b"kj" * 1000)
+time.sleep(0.5)  # Closing the terminal would discard any that it hadn't read.
+os.close(terminal)
+os.waitpid(pid, 0)
+assert len(json.loads(Path("vast.json.spare1").read_text())["stretches"]) == 1
