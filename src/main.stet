@@ -7,6 +7,7 @@ import printf
 import screen_io { ScreenIo }
 import sockets
 import system
+import tasks
 import terminal
 import unix
 import extra/term_ui as ui
@@ -24,8 +25,9 @@ data Options {
 
 Options is cli.Cli { plan as "PLAN", map as "--map FILE" }
 
-// How long the screen has to close after a signal such as SIGTERM.
-const time_to_stop = 5s
+// How long the screen has to close after a signal such as SIGTERM. If this ran out, the program
+// would be killed before its last save.
+const time_to_stop = forever
 pub const save_interval = 250ms
 
 type State { app: App, file: PlanFile }
@@ -46,6 +48,7 @@ fn run_on_screen(path: Path, edit state: State) -> (u8, unix.SignalKind?) {
   (ending, received) = terminal.full_screen(time_to_stop, screen => with ScreenIo = screen.io() {
     options = ui.Options { uses_mouse: false, uses_alt: false }
     ui.run(edit state, options, (edit draft, edit provider) => with ui.View = edit provider {
+      if tasks.is_canceled() { return ui.quit() }  // A signal drops any keys that have piled up.
       view.show(edit draft.app)
       autosave(path, edit draft)
     })
