@@ -30,6 +30,10 @@ pub fn long_lane_text(settings: Str) -> Text {
 
 pub fn long_lane(settings: Str) -> Exercise { map_file.parse(long_lane_text(settings)) }
 
+// The keys for README.md's two stretches.
+pub const tractor: Text = "k 2{"k".repeat(6)} {"j".repeat(7)}"
+pub const grader: Text = "{"k".repeat(8)} 1kkkk{"h".repeat(8)} k{"l".repeat(14)}"
+
 // The cells that steps such as "NNE" lead through.
 pub fn steps(from: Cell, letters: Str) -> List<Cell> {
   var cells = List<Cell>()

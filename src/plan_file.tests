@@ -6,7 +6,7 @@ import extra/tui
 import server/scenarios {
   CommandResult, HostProcess, becomes_true, read_file, run_command, start_command, write_file,
 }
-import ./fixtures
+import ./fixtures { grader, tractor }
 import ./main as program
 
 fn with_machine(scene: fn()) {
@@ -230,10 +230,6 @@ test "--report prints the debriefing of a saved plan" with scenarios {
     ]
   })
 }
-
-// The keys for README.md's two stretches.
-const tractor: Text = "k 2{"k".repeat(6)} {"j".repeat(7)}"
-const grader: Text = "{"k".repeat(8)} 1kkkk{"h".repeat(8)} k{"l".repeat(14)}"
 
 test "a saved plan keeps the change that turns its flank into the head" with scenarios {
   with_machine(() => {

@@ -1,8 +1,9 @@
 // A Session runs the view with no terminal.
+import colors
 import random
 import ./board { Board }
 import ./exercise
-import ./fixtures
+import ./fixtures { grader, tractor }
 import ./map_file
 import ./model
 import ./plan
@@ -145,8 +146,6 @@ test "a replay runs on to a spot fire that starts after the first fire has stopp
 }
 
 test "two crews together can contain the practice fire" {
-  tractor = "k 2{"k".repeat(6)} {"j".repeat(7)}"
-  grader = "{"k".repeat(8)} 1kkkk{"h".repeat(8)} k{"l".repeat(14)}"
   expect screen_after(tractor + grader).contains(each("PLAN PASSES", "0 houses", "is contained"))
   expect screen_after(tractor + grader + "2").contains(each("PLAN FAILS", "3 houses"))
 }
@@ -237,4 +236,28 @@ test "a heading with changes can be drawn at any width" (columns: u8) {
 
 test "the help page says what a change does" {
   expect screen_after("?").contains("change speeds or slows the fire from its minute")
+}
+
+// The frame as a terminal with these colors shows it.
+fn on_terminal(frame: tui.Frame, palette: colors.ColorSupport) -> List<List<Run>> {
+  var pane = tui.Pane.new(frame.columns, frame.rows, 0)
+  _ = pane.push(frame.runs().map(row => tui.format_runs(row, palette)).join("\r\n").bytes)
+  pane.frame(0).runs()
+}
+
+fn stands_out(row: [Run], column: Int, symbol: Char) -> Bool {
+  (shown, style) = row.flat_map(run => run.text.char_list().map(each => (each, run.style)))[column]
+  shown == symbol and style.color != style.background
+}
+
+test "with 16 colors, unburnt scrub and grass show on the map and in a replay" {
+  rows = on_terminal(frame_after(tractor + grader + each("", "p]]]]]]]]]]")), :ansi16)
+  for (x, y, symbol) in [(6, 1, '%'), (24, 16, '%'), (26, 1, '.')] {
+    expect stands_out(rows[y], 2 * (x - 1), symbol)
+  }
+}
+
+test "with 16 colors, each kind of ground shows on the help page" {
+  rows = on_terminal(frame_after("?"), :ansi16)
+  for index, symbol in `."%T/=~S`.char_list() { expect stands_out(rows[14 + index], 1, symbol) }
 }
