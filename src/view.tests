@@ -261,3 +261,55 @@ test "with 16 colors, each kind of ground shows on the help page" {
   rows = on_terminal(frame_after("?"), :ansi16)
   for index, symbol in `."%T/=~S`.char_list() { expect stands_out(rows[14 + index], 1, symbol) }
 }
+
+// Of the 16 colors, a bright one is hard to read on its plain one, so they count as the same.
+fn hue(color: tui.Color) -> tui.Color {
+  plain: [tui.Color; 8] = [:black, :red, :green, :yellow, :blue, :magenta, :cyan, :white]
+  if color is :numbered(number) and number < 16 { plain[number % 8] } else { color }
+}
+
+// The usual ink and the usual background are different colors.
+fn is_unreadable(run: Run) -> Bool {
+  run.style.color != :usual and hue(run.style.color) == hue(run.style.background)
+}
+
+test "nothing on any screen is drawn in its background's color" (seed: u64, minute: u8) {
+  (drill, stretches) = each(fixtures.random_plan(seed), fixtures.fenced_plan(seed))
+  opened = App { ..App.new(Board.new(drill, stretches)), cursor: fixtures.at(0, 0) }
+  replay = app.Replay { minute: Int(minute) % 80, is_playing: false }
+  var states: List<App> = [
+    opened,
+    App { ..opened, shows_minutes: true, notice: "No.", save_failure: "full" },
+    App { ..opened, replay },
+    App { ..opened, replay, shows_minutes: true },
+    App { ..opened, page: :help },
+    App { ..opened, page: :debriefing(debrief.report(opened.board)) },
+  ]
+  for edit state in states {
+    var session = ui.Session.new((80, 24))
+    frame = render(edit session, edit state)
+    for palette in [colors.ColorSupport.ansi16, :ansi256] {
+      for row in on_terminal(frame, palette) { expect row.filter(is_unreadable) == [] }
+    }
+  }
+}
+
+test "burnt ground never has the background of unburnt ground" (seed: u64, when: u8?) {
+  drill = each(fixtures.random_plan(seed), fixtures.fenced_plan(seed)).0
+  night = model.night(drill, [])
+  replay = when.map(minute => app.Replay { minute: Int(minute), is_playing: false })
+  var frame = tui.Frame.new((2 * drill.width(), drill.height()))
+  map_view.paint(edit frame, App { ..App.new(Board.new(drill, [])), replay })
+  var burnt = List<tui.Color>(), unburnt = List<tui.Color>()
+  for y, row in on_terminal(frame, each(colors.ColorSupport.ansi16, :ansi256)) {
+    backgrounds = row.flat_map(run => List.filled(run.text.size, run.style.background))
+    for column, color in backgrounds {
+      cell = fixtures.at(column / 2, y)
+      has_burnt =
+        night.burnt.has(cell) and night.arrivals[cell] <= (replay?.minute else Int.max_value())
+      if has_burnt { burnt.push_unique(color) } else { unburnt.push_unique(color) }
+    }
+  }
+
+  expect not burnt.is_empty() and not burnt.any(color => unburnt.has(color))
+}
