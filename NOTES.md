@@ -17,6 +17,7 @@
 11. A wind change alters nothing before it comes. Up to and including its minute, the fire reaches the same cells at the same minutes as without that change.
 12. Whatever the wind changes and spot fires, no plan brings the fire anywhere sooner than an empty plan would.
 13. A spot fire alters nothing before its minute, and never makes the fire later anywhere.
+14. Nothing on the screen is drawn in its own background's color, with 16 colors or 256, and burnt ground differs from unburnt.
 
 ## Other rules
 - If the fire reaches any cell of a stretch before the whole stretch is done, all of it burns as if nobody had touched it.

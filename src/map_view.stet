@@ -11,15 +11,15 @@ const black = Color.numbered(16)
 const white = Color.numbered(231)
 
 // A cell is two columns wide, so that it's about square. The numbers are its ink and its
-// background.
+// background. A terminal with 16 colors gets the nearest of those, so no ink can be a pure green.
 table terrain_look(terrain: Terrain) -> (Str, u8, u8) {
-  :grass      => (". ", 107, 22)
+  :grass      => (". ", 149, 22)
   :long_grass => (`""`, 185, 22)
-  :scrub      => ("%%", 72, 22)
-  :forest     => ("TT", 41, 22)
+  :scrub      => ("%%", 79, 22)
+  :forest     => ("TT", 42, 22)
   :house      => ("/\\", 231, 22)
   :road       => ("==", 252, 243)
-  :water      => ("~~", 117, 25)
+  :water      => ("~~", 117, 26)
   :safe       => ("SS", 231, 61)
 }
 

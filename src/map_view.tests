@@ -68,7 +68,7 @@ fn expected_ground(night: Night, cell: Cell, by_minute: Int = Int.max_value()) -
 
   :numbered(match model.ground(night.drill, cell) {
     some(:road) => 243
-    some(:water) => 25
+    some(:water) => 26
     some(:safe) => 61
     else => 22
   })
