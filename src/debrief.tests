@@ -227,3 +227,37 @@ test "the plan with no wind change still has its spot fires" {
   expect report(Board.new(drill, [drawn(0, at(3, 0), "", "EEEE")]))
     .contains("With no wind change the plan passes, and the fire burns 5 ha, 0 houses.")
 }
+
+// On the long lane, the grader takes the road at 5,1, and retreats east.
+const road_only: plan.Stretch = drawn(0, at(4, 0), "", "EEE")
+
+test "a plan that's all road clears nothing" {
+  expect report(Board.new(long_lane(""), [road_only])).lines() == [
+    "Lane: PLAN CLEARS NOTHING",
+    "Wind from W 10 km/h, margin 5 min.",
+    "",
+    "Burnt: 4 ha, 0 houses.",
+    "The fire runs off the map.",
+    "With no plan it burns 4 ha, 0 houses.",
+    "",
+    "A (Grader) is cleared from minute 5 to 6, with 16 min to spare. Its retreat has 16 min to spare at 5,1.",
+  ]
+}
+
+test "one cell that takes clearing is enough, even if it saves nothing" {
+  lines = report(Board.new(long_lane(""), [road_only, drawn(0, at(6, 0), "", "E")])).lines()
+  expect lines[0] == "Lane: PLAN PASSES" and lines[3] == "Burnt: 4 ha, 0 houses."
+}
+
+test "failing comes before clearing nothing, with or without the wind change" {
+  (margin, change, first, steady) = each(
+    (17, "", "PLAN FAILS", none),
+    (17, "change: 7 E 20", "PLAN CLEARS NOTHING", some("fails")),
+    (5, "change: 7 E 20", "PLAN CLEARS NOTHING", some("clears nothing")),
+  )
+  lines = report(Board.new(Exercise { ..long_lane(change), margin }, [road_only])).lines()
+  expect lines[0] == "Lane: {first}"
+  if steady is some(words) {
+    expect lines[7] == "With no wind change the plan {words}, and the fire burns 4 ha, 0 houses."
+  }
+}

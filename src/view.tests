@@ -95,6 +95,12 @@ test "the verdict follows each key" {
     .contains(each("PLAN PASSES", "A (Grader) is cleared from minute 8 to 14"))
 }
 
+test "the staging ground alone clears nothing, in red, and its stretch keeps its color" {
+  frame = frame_after("  k")
+  expect color_of(frame, "PLAN CLEARS NOTHING") == :numbered(196)
+  expect color_of(frame, "A ") == :numbered(51)
+}
+
 test "whatever is pressed, the plan is valid and the pen is at its end" (seed: u64) {
   var state = App.new(Board.new(fixtures.drill_on("*..%~. ..@.~. .T.=.S"), []))
   var session = ui.Session.new((60, 16)), rng = random.new(seed)
