@@ -151,6 +151,11 @@ pub fn judge(drill: Exercise, stretches: [Stretch]) -> Verdict uses nothing {
     == (stretches.size > 0
       and every i in 0..stretches.size { is_sound(drill, stretches, result.played, i) })
 
+  // **No plan passes unless it clears something** that could otherwise burn.
+  claim if result.passes {
+    any cell in result.played.firebreaks { drill.terrain(cell)?.burn_minutes is not none }
+  }
+
   // **No plan passes that has a crew in a cell when the fire is there.**
   claim if result.passes {
     every job in result.played.jobs {
