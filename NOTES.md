@@ -18,6 +18,7 @@
 12. Whatever the wind changes and spot fires, no plan brings the fire anywhere sooner than an empty plan would.
 13. A spot fire alters nothing before its minute, and never makes the fire later anywhere.
 14. Nothing on the screen is drawn in its own background's color, with 16 colors or 256, and burnt ground differs from unburnt.
+15. No plan passes unless it clears something.
 
 ## Other rules
 - If the fire reaches any cell of a stretch before the whole stretch is done, all of it burns as if nobody had touched it.
@@ -39,7 +40,7 @@
 - A crew that doesn't finish one stretch finishes none of its later ones. All of such a stretch is red.
 - A stretch's minutes to spare are counted from when all of it is finished. Yellow on a stretch or a way in is only a warning, since the margin is for retreats. A retreat starts in the last cell that takes any clearing, so any road at the end of a stretch needs the margin too, as does a stretch that's all road.
 - Where marks share a cell, the map shows red before yellow before the rest, and then a stretch before a route. From the 27th stretch on, `!!` or `??` takes the place of its letters where there's a warning. An arrival minute keeps its cell's `!` or `?`, and gives way to a crew.
-- A stretch that ends on safe ground needs no retreat marked. An empty plan doesn't pass.
+- A stretch that ends on safe ground needs no retreat marked. An empty plan doesn't pass. Grass that a crew only crosses, on its way in or its retreat, doesn't count as clearing.
 - Stretches may overlap. A cell takes its full time whenever it's cleared, and is no quicker to cross afterward. A house in a finished stretch is saved.
 - If the crews and the stretches don't all fit beside the map, they share the room. The lists scroll to the selected stretch and its crew, and an arrow points to any rows that are out of sight.
 - The heading has a row for an exercise's wind changes, in time order. If they don't all fit, it gives the earliest and counts the rest. At 80 by 24, at least two fit above the whole practice map, though a warning that the plan isn't saved then makes the map scroll. In a replay, the heading has the wind of the minute shown, and only the changes after it.

@@ -5,10 +5,15 @@ import ./plan
 import ./timetable
 import ./verdict
 
-pub fn headline(shown: Board) -> Str {
-  if shown.stretches.is_empty() { return "NO PLAN YET" }
-  if shown.judged.passes { "PLAN PASSES" } else { "PLAN FAILS" }
+// As a headline, and after "the plan".
+table wording(ruling: verdict.Ruling) -> (Str, Str) {
+  :no_plan        => ("NO PLAN YET", "is empty")
+  :failed         => ("PLAN FAILS", "fails")
+  :clears_nothing => ("PLAN CLEARS NOTHING", "clears nothing")
+  :passed         => ("PLAN PASSES", "passes")
 }
+
+pub fn headline(shown: Board) -> Str { wording(shown.judged.ruling).0 }
 
 pub fn damage_text(shown: Board) -> Text {
   damage = verdict.damage(shown.drill, shown.judged.played)
@@ -98,5 +103,5 @@ pub fn report(shown: Board) -> Text {
 
 fn summary(shown: Board) -> Text {
   damage = verdict.damage(shown.drill, shown.judged.played)
-  "the plan {if shown.judged.passes { "passes" } else { "fails" }}, and the fire burns {losses(damage)}"
+  "the plan {wording(shown.judged.ruling).1}, and the fire burns {losses(damage)}"
 }

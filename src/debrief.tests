@@ -79,12 +79,10 @@ fn expected_reason(night: Night, index: Size) -> Text {
 test "the whole debriefing matches the model's night" (seed: u64) {
   (drill, stretches) = each(random_plan(seed), fenced_plan(seed))
   night = model.night(drill, stretches)
-  result = if stretches.is_empty() {
+  result: Text = if stretches.is_empty() {
     "NO PLAN YET"
-  } else if night.passes() {
-    "PLAN PASSES"
   } else {
-    "PLAN FAILS"
+    "PLAN {night.verdict().upper_ascii()}"
   }
 
   var lines: List<Text> = [
@@ -108,7 +106,7 @@ test "the whole debriefing matches the model's night" (seed: u64) {
   ]
   steady = model.night(Exercise { ..drill, changes: [] }, stretches)
   if drill.changes.size > 0 and stretches.size > 0 {
-    ending = if steady.passes() { "passes" } else { "fails" }
+    ending = steady.verdict()
     lines.push(
       "With no wind change the plan {ending}, and the fire burns {expected_losses(steady)}."
     )
@@ -132,6 +130,7 @@ test "the fenced plans often get each thing that a debriefing can say" {
   for words in [
     "PLAN PASSES",
     "PLAN FAILS",
+    "PLAN CLEARS NOTHING",
     "is contained",
     "runs off the map",
     "0 houses",
@@ -147,6 +146,7 @@ test "the fenced plans often get each thing that a debriefing can say" {
     "embers land",
     "change the plan passes",
     "change the plan fails",
+    "change the plan clears nothing",
     "change it is cleared",
     "change it is never finished",
   ] {

@@ -210,10 +210,15 @@ pub fn Night.has_margin(self, job: Job) -> Bool {
   least >= max(@drill.margin, 1)
 }
 
-pub fn Night.passes(self) -> Bool {
-  @finished.has(true)
-    and not @finished.has(false)
-    and @jobs.all(job => @has_retreat(job) and @has_margin(job))
+// What's said of a plan that isn't empty.
+pub fn Night.verdict(self) -> Str {
+  if @finished.has(false) or not @jobs.all(job => @has_retreat(job) and @has_margin(job)) {
+    return "fails"
+  }
+
+  worked = @jobs.flat_map(job => job.work)
+  is_bare = worked.all(visit => ground(@drill, visit.cell) is some(:road | :safe))
+  if is_bare { "clears nothing" } else { "passes" }
 }
 
 // The color and the sign for so many minutes to spare: red, yellow, green or cyan.

@@ -34,7 +34,7 @@ pub fn show(state: App) {
 
 fn headline_style(shown: Board) -> Style {
   if shown.stretches.is_empty() { return Style { reverse: true } }
-  map_view.band_style(if shown.judged.passes { :enough } else { :too_late })
+  map_view.band_style(if shown.judged.passes() { :enough } else { :too_late })
 }
 
 // The part of a list that's in view, and arrows toward the rest.

@@ -28,7 +28,8 @@ test "the sidebar's verdict, losses and figures are the model's" (seed: u64) {
   night = model.night(drill, stretches)
   frame = rendered(App.new(Board.new(drill, stretches)))
   (rows, lines) = (frame.runs(), frame.text().lines())
-  expect figures(rows[0])[1] == if night.passes() { ("PASSES", green) } else { ("FAILS", red) }
+  expect lines[0].trim() == "PLAN {night.verdict().upper_ascii()}"
+  expect figures(rows[0])[1].1 == if night.verdict() == "passes" { green } else { red }
   expect lines[1].starts_with("Burnt: {night.burnt.size} ha, {night.houses()} house")
   expect (lines[2] == "The fire is contained.") == night.is_contained()
   for index, job in night.jobs {

@@ -90,6 +90,10 @@ spec fn keeps_margin(drill: Exercise, job: Job, arrivals: Arrivals) -> Bool {
     }
 }
 
+fn takes_clearing(drill: Exercise, cell: Cell) -> Bool {
+  drill.terrain(cell) is some(terrain) and terrain.effort > 0
+}
+
 // The steps that need the margin: from the last cell that takes any clearing, to the retreat's end.
 pub fn way_back(drill: Exercise, job: Job) -> List<Visit> {
   claim every arrivals: Arrivals {
@@ -97,10 +101,7 @@ pub fn way_back(drill: Exercise, job: Job) -> List<Visit> {
       == every visit in result { has_margin(visit, arrivals, drill.margin) }
   }
 
-  last_cleared = job.work.find_last_where(visit => {
-    drill.terrain(visit.cell) is some(terrain) and terrain.effort > 0
-  })
-
+  last_cleared = job.work.find_last_where(visit => takes_clearing(drill, visit.cell))
   job.work[(last_cleared else 0)..] + job.retreat
 }
 
@@ -135,8 +136,16 @@ pub proof fn figure_agrees(drill: Exercise, job: Job, arrivals: Arrivals) {
   }
 }
 
+spec fn is_all_road_or_safe(drill: Exercise, stretch: Stretch) -> Bool {
+  every cell in stretch.cells { drill.terrain(cell) is some(:road | :safe) }
+}
+
+pub type Ruling = no_plan | failed | clears_nothing | passed
+
 // `problems` has an item for each stretch.
-pub data Verdict { played: Outcome, problems: List<Problem?>, passes: Bool }
+pub data Verdict { played: Outcome, problems: List<Problem?>, ruling: Ruling }
+
+pub fn Verdict.passes(self) -> Bool { @ruling == :passed }
 
 pub fn judge(drill: Exercise, stretches: [Stretch]) -> Verdict uses nothing {
   proved require plan.are_workable(drill, stretches)
@@ -147,17 +156,26 @@ pub fn judge(drill: Exercise, stretches: [Stretch]) -> Verdict uses nothing {
   }
 
   // **A plan fails if a retreat lacks the margin anywhere,** and only for the reasons here.
-  claim result.passes
-    == (stretches.size > 0
-      and every i in 0..stretches.size { is_sound(drill, stretches, result.played, i) })
+  claim (result.ruling != :failed)
+    == every i in 0..stretches.size { is_sound(drill, stretches, result.played, i) }
+
+  // Any other plan passes, unless it's empty or has nothing to clear.
+  claim (result.ruling == :no_plan) == (stretches.size == 0)
+  claim if result.ruling == :clears_nothing {
+    every stretch in stretches { is_all_road_or_safe(drill, stretch) }
+  }
 
   // **No plan passes unless it clears something** that could otherwise burn.
-  claim if result.passes {
-    any cell in result.played.firebreaks { drill.terrain(cell)?.burn_minutes is not none }
+  claim if result.passes() {
+    any stretch in stretches {
+      any cell in stretch.cells {
+        drill.terrain(cell)?.burn_minutes is not none and result.played.firebreaks.has(cell)
+      }
+    }
   }
 
   // **No plan passes that has a crew in a cell when the fire is there.**
-  claim if result.passes {
+  claim if result.passes() {
     every job in result.played.jobs {
       every visit in job.approach + job.work + job.retreat {
         outcome.is_clear_at(result.played.arrivals, visit.cell, visit.until)
@@ -168,7 +186,7 @@ pub fn judge(drill: Exercise, stretches: [Stretch]) -> Verdict uses nothing {
   // Those visits leave no minute out. Each crew starts and ends where the fire never comes.
   claim every job in result.played.jobs { timetable.has_no_gaps(job) }
   claim not result.played.arrivals.has(drill.staging)
-  claim if result.passes {
+  claim if result.passes() {
     every job in result.played.jobs {
       job.retreat.last() is some(last) and not result.played.arrivals.has(last.cell)
     }
@@ -177,7 +195,7 @@ pub fn judge(drill: Exercise, stretches: [Stretch]) -> Verdict uses nothing {
   played = outcome.play(drill, stretches)
   var problems = List<Problem?>()
   for index in 0..stretches.size {
-    // Without this, the claim about `passes` takes a long search.
+    // Without this, the claim about failing takes a long search.
     invariant every i in 0..index {
       (problems[i] is none) == is_sound(drill, stretches, played, i)
     }
@@ -185,10 +203,25 @@ pub fn judge(drill: Exercise, stretches: [Stretch]) -> Verdict uses nothing {
     problems.push(problem(drill, stretches, played, index))
   }
 
-  passes = not stretches.is_empty() and problems.all(each => each is none)
+  ruling: Ruling = if stretches.is_empty() {
+    :no_plan
+  } else if problems.any(each => each is not none) {
+    :failed
+  } else if stretches.any(stretch => stretch.cells.any(cell => takes_clearing(drill, cell))) {
+    :passed
+  } else {
+    :clears_nothing
+  }
+
+  // In a plan that passes, every stretch holds, so all of its cells stop the fire.
+  prove if ruling == :passed {
+    every i in 0..stretches.size {
+      played.holds[i] and every cell in stretches[i].cells { played.firebreaks.has(cell) }
+    }
+  }
 
   // A crew that's ahead of the fire when it finishes was ahead of it in each cell that it cleared.
-  prove if passes {
+  prove if ruling == :passed {
     every job in played.jobs {
       outcome.is_ahead(job, played.arrivals)
         and keeps_margin(drill, job, played.arrivals)
@@ -196,7 +229,7 @@ pub fn judge(drill: Exercise, stretches: [Stretch]) -> Verdict uses nothing {
     }
   }
 
-  Verdict { played, problems, passes }
+  Verdict { played, problems, ruling }
 }
 
 // The same rule as a crew would put it: at no minute is the fire where a passing plan has it, even
@@ -204,7 +237,7 @@ pub fn judge(drill: Exercise, stretches: [Stretch]) -> Verdict uses nothing {
 pub proof fn no_crew_is_caught(drill: Exercise, stretches: [Stretch], crew: Size, minute: Int) {
   require plan.are_workable(drill, stretches)
 
-  claim if judge(drill, stretches) returns judged and judged.passes {
+  claim if judge(drill, stretches) returns judged and judged.passes() {
     if timetable.position(drill, judged.played.jobs, crew, minute) returns cell {
       outcome.is_clear_at(judged.played.arrivals, cell, minute)
     }

@@ -186,7 +186,7 @@ test "however many crews and stretches there are, the sidebar shows each of its 
   crew = stretches[selected].crew
   expect screen.contains(" {crew + 1} {drill.crews[crew].name} ")
   expect screen.contains(">{plan.letter(selected)} ")
-  expect ["PLAN PASSES", "3 houses.", "runs off the map.", "tight?", "later"].all(
+  expect ["PLAN CLEARS NOTHING", "3 houses.", "runs off the map.", "tight?", "later"].all(
     part => screen.contains(part)
   )
 }
