@@ -96,7 +96,8 @@ test "the whole debriefing matches the model's night" (seed: u64) {
   }
 
   for spot in drill.spots {
-    lines.push("At minute {spot.minute} embers land at {place(spot.cell)}.")
+    fate = if night.arrivals.has(spot.cell) { "" } else { ", and go out on safe ground" }
+    lines.push("At minute {spot.minute} embers land at {place(spot.cell)}{fate}.")
   }
 
   lines += [
@@ -145,6 +146,7 @@ test "the fenced plans often get each thing that a debriefing can say" {
     "cuts off the way in",
     "it needs until",
     "embers land",
+    "go out on safe ground",
     "change the plan passes",
     "change the plan fails",
     "change the plan clears nothing",
