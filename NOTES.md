@@ -1,7 +1,7 @@
 # Notes
 
 ## Open questions about the spec
-- What should embers on safe ground do? The spot fire ticket has the fire arrive in whatever cell they land in, but rule 7 says that it never reaches safe ground, and every retreat relies on that. For now the rule wins: the setting is accepted and has its line in the debriefing, but the fire doesn't arrive. Refusing the setting would keep the rule too.
+None.
 
 ## Rules that must always hold
 1. An unfinished stretch never stops the fire, and one that's finished in time always does.

@@ -83,7 +83,8 @@ pub fn report(shown: Board) -> Text {
   }
 
   for spot in shown.drill.spots {
-    opening.add("\nAt minute {spot.minute} embers land at {spot.cell.label()}.")
+    fate = if shown.drill.terrain(spot.cell) == :safe { ", and go out on safe ground" } else { "" }
+    opening.add("\nAt minute {spot.minute} embers land at {spot.cell.label()}{fate}.")
   }
 
   unopposed = verdict.damage(shown.drill, outcome.play(shown.drill, []))

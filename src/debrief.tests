@@ -217,7 +217,7 @@ test "spot fires are listed in time order, under the wind changes" {
 test "every spot fire has its line, even a repeat or one that does nothing" {
   drill = long_lane("spot: 30 3,1\nspot: 5 8,1\nspot: 5 4,1\nspot: 5 4,1")
   expect report(Board.new(drill, [])).lines()[2..7] == [
-    "At minute 5 embers land at 8,1.",
+    "At minute 5 embers land at 8,1, and go out on safe ground.",
     "At minute 5 embers land at 4,1.",
     "At minute 5 embers land at 4,1.",
     "At minute 30 embers land at 3,1.",
