@@ -1,4 +1,5 @@
 # Reviews
+The bug below is fixed, and the owner has settled all nine questions. README.md and NOTES.md say what holds now.
 
 ## 2027-01-08, a second look
 **One bug found.**
