@@ -54,5 +54,5 @@ None.
 - If someone else changes or deletes the file after a member's last save, that's only noticed when they next change their plan, or when the program ends. A spare is only written at the end.
 - A member who changes their plan and then undoes it has still changed it. A file holds their plan if it has the same map and stretches, whoever wrote it and however it's laid out.
 - A spare's number is taken if anything has that name, even a folder or a broken link, or if someone else is writing to it. If the plan's name is a link, the spare goes beside the link.
-- Ctrl-C, SIGTERM and a closed terminal can't cut the last save short, however slow the disk is. A signal drops any keys that are still waiting. If a signal ended the screen, the program exits by that signal, even after a spare or a printed plan.
+- Ctrl-C, SIGTERM and a closed terminal can't cut the last save short, however slow the disk is. Keys that are still waiting 5 seconds after a signal are dropped. If a signal ended the screen, the program exits by that signal, even after a spare or a printed plan.
 - A map's wind is 0 to 400 km/h, its margin 0 to 1440 minutes, and a crew's pace 1 to 1440 minutes a cell. A wind change is at minute 1 to 1440, and no two share a minute. A spot fire that's off the map is only reported once the rest of the file is right. Lines that start with `#` before `map:` are comments.

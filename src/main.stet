@@ -25,12 +25,11 @@ data Options {
 
 Options is cli.Cli { plan as "PLAN", map as "--map FILE" }
 
-// How long the screen has to close after a signal such as SIGTERM. If this ran out, the program
-// would be killed before its last save.
-const time_to_stop = forever
+// How long keys that have piled up are still handled after a signal such as SIGTERM.
+const time_to_stop = 5s
 pub const save_interval = 250ms
 
-type State { app: App, file: PlanFile }
+type State { app: App, file: PlanFile, stops_at: MonotonicTime? = none }
 
 fn complain(message: Str) -> u8 { io.report(1, "firebreak: {system.unquoted_line(message)}") }
 
@@ -42,13 +41,21 @@ fn autosave(path: Path, edit state: State) {
   }
 }
 
+fn is_out_of_time(edit state: State) -> Bool {
+  if not tasks.is_canceled() { return false }
+  deadline = state.stops_at else (Clock.monotonic() + time_to_stop)
+  state.stops_at = deadline
+  Clock.monotonic() >= deadline
+}
+
 // Takes over the terminal, runs the view until it ends, and then puts the terminal back. Returns an
 // exit code, and any signal that ended it.
 fn run_on_screen(path: Path, edit state: State) -> (u8, unix.SignalKind?) {
-  (ending, received) = terminal.full_screen(time_to_stop, screen => with ScreenIo = screen.io() {
+  // If this had a time limit, it could kill the program before its last save.
+  (ending, received) = terminal.full_screen(forever, screen => with ScreenIo = screen.io() {
     options = ui.Options { uses_mouse: false, uses_alt: false }
     ui.run(edit state, options, (edit draft, edit provider) => with ui.View = edit provider {
-      if tasks.is_canceled() { return ui.quit() }  // A signal drops any keys that have piled up.
+      if is_out_of_time(edit draft) { return ui.quit() }
       view.show(edit draft.app)
       autosave(path, edit draft)
     })

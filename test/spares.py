@@ -64,7 +64,7 @@ os.write(terminal, b"q")
 wait_for(terminal, b"piped.json.spare1")
 os.waitpid(pid, 0)
 
-# Nor must keys that would take minutes to judge, on a vast map.
+# Nor must keys that would take a minute or so to judge, on a vast map.
 rows = ["*" + "." * 299] + ["." * 300] * 298 + ["." * 299 + "@"]
 settings = ["name: Vast", "wind: W 10", "margin: 5", "crew: Grader, 2", "map:"]
 Path("vast.txt").write_text("\n".join(settings + rows))
