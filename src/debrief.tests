@@ -1,7 +1,6 @@
 import ./exercise { Exercise }
 import ./fixtures { at, drawn, drill_on, fenced_plan, lane, long_lane, random_plan }
 import ./grid { Cell }
-import ./map_file
 import ./model { Night }
 
 fn last_text(rows: Str, stretches: [plan.Stretch]) -> Text {
@@ -266,8 +265,8 @@ test "failing comes before clearing nothing, with or without the wind change" {
 }
 
 test "embers go out on safe ground, but not on a road" {
-  text = fixtures.long_lane_text("spot: 9 7,1\nspot: 3 5,1\nspot: 1 8,1").replace(".@", "S@")
-  expect report(Board.new(map_file.parse(text), [])).lines()[2..6] == [
+  drill = lane("spot: 9 7,1\nspot: 3 5,1\nspot: 1 8,1", row: "*...=.S@")
+  expect report(Board.new(drill, [])).lines()[2..6] == [
     "At minute 1 embers land at 8,1, and go out on safe ground.",
     "At minute 3 embers land at 5,1.",
     "At minute 9 embers land at 7,1, and go out on safe ground.",

@@ -18,17 +18,19 @@ pub fn drill_on(rows: Str, wind: Str = "N 0", margin: Int = 10) -> Exercise {
   map_file.parse(map_text(rows, wind, margin))
 }
 
-// A one-row map. `changes` are settings, such as "change: 7 E 20".
-pub fn lane(changes: Str, wind: Str = "W 10") -> Exercise {
-  map_file.parse("name: Lane\nwind: {wind}\n{changes}\nmargin: 5\ncrew: Grader, 2\nmap:\n*...=@")
+// A one-row map with one grader. `settings` are such as "spot: 5 4,1", and begin at line 3.
+pub fn lane_text(settings: Str, row: Str = short_row, wind: Str = "W 10", margin: Int = 5) -> Text {
+  "name: Lane\nwind: {wind}\n{settings}\nmargin: {margin}\ncrew: Grader, 2\nmap:\n{row}"
 }
 
-// A longer lane, with grass beyond its road. `settings` are such as "spot: 5 4,1".
-pub fn long_lane_text(settings: Str) -> Text {
-  "name: Lane\nwind: W 10\n{settings}\nmargin: 5\ncrew: Grader, 2\nmap:\n*...=..@"
+pub fn lane(settings: Str, row: Str = short_row, wind: Str = "W 10", margin: Int = 5) -> Exercise {
+  map_file.parse(lane_text(settings, row, wind, margin))
 }
 
-pub fn long_lane(settings: Str) -> Exercise { map_file.parse(long_lane_text(settings)) }
+const short_row = "*...=@"
+pub const long_row = "*...=..@"  // This one has grass beyond its road.
+
+pub fn long_lane(settings: Str) -> Exercise { lane(settings, long_row) }
 
 // The keys for README.md's two stretches.
 pub const tractor: Text = "k 2{"k".repeat(6)} {"j".repeat(7)}"
@@ -53,26 +55,26 @@ pub fn drawn(crew: Size, start: Cell, work: Str, retreat: Str = "") -> Stretch {
 
 // A 7 by 4 map with up to five stretches that wander over it, and often cross.
 pub fn random_plan(seed: u64) -> (Exercise, List<Stretch>) {
-  var rng = random.new(seed), rows = ""
-  for index in 0..28 {
-    symbols = `....""%%TTTH=~S`
-    rows.push(match index {
-      7 => '*'
-      19 => '@'
-      else => symbols[rng.below(symbols.size)]
-    })
-
-    if index % 7 == 6 { rows.add(" ") }
+  (ignition, staging) = (at(0, 1), at(5, 2))
+  var rng = random.new(seed), rows = List.filled(4, List.filled(7, u8('.')))
+  symbols = `....""%%TTTH=~S`
+  for y, edit row in rows {
+    for x, edit symbol in row {
+      symbol = if at(x, y) == ignition {
+        '*'
+      } else if at(x, y) == staging {
+        '@'
+      } else {
+        symbols[rng.below(symbols.size)]
+      }
+    }
   }
 
-  wind = "{grid.Direction.all[rng.below(8)].label} {rng.below(30)}"
-  drill = drill_on(rows, wind, margin: rng.below(30))
+  drill = random_drill(rows, speed_below: 30, edit rng)
   var stretches = List<Stretch>()
   for _ in 0..=rng.below(5) {
     start = at(1 + rng.below(6), rng.below(4))
-    var stretch = drawn(rng.below(2), start, "")
-    if stretch.flaw(drill) is not none { continue }
-    stretch.cells.append(wander(drill, start, rng.below(8), edit rng))
+    var stretch = random_stretch(drill, start, most_cells: 8, edit rng) else continue
     stretch.retreat = wander(drill, stretch.end(), 25, edit rng)
     stretches.push(stretch)
   }
@@ -101,14 +103,11 @@ pub fn fenced_plan(seed: u64) -> (Exercise, List<Stretch>) {
 
   rows[2][1] = '*'
   rows[2][7] = '@'
-  wind = "{grid.Direction.all[rng.below(8)].label} {rng.below(15)}"
-  drill = drill_on(rows.join(" ").utf8_lossy(), wind, margin: rng.below(30))
+  drill = random_drill(rows, speed_below: 15, edit rng)
   var stretches = List<Stretch>()
   for _ in 0..=rng.below(3) {
     start = at(2 + rng.below(5), rng.below(5))
-    var stretch = drawn(rng.below(2), start, "")
-    if stretch.flaw(drill) is not none { continue }
-    stretch.cells.append(wander(drill, start, rng.below(5), edit rng))
+    var stretch = random_stretch(drill, start, most_cells: 5, edit rng) else continue
     stretch.retreat = wander(drill, stretch.end(), rng.below(8), edit rng)
     if rng.below(5) > 0 {
       stretch.retreat += travel.route(drill, stretch.retreat_end(), drill.staging)
@@ -119,6 +118,20 @@ pub fn fenced_plan(seed: u64) -> (Exercise, List<Stretch>) {
   }
 
   (with_random_spots(with_random_changes(drill, edit rng), edit rng), stretches)
+}
+
+// These rows, with a random wind and margin.
+fn random_drill(rows: [List<u8>], speed_below: Int, edit rng: random.Rng) -> Exercise {
+  wind = "{grid.Direction.all[rng.below(8)].label} {rng.below(speed_below)}"
+  drill_on(rows.join(" ").utf8_lossy(), wind, margin: rng.below(30))
+}
+
+// A stretch for either crew, with no retreat yet. Returns none if a crew can't get to `start`.
+fn random_stretch(drill: Exercise, start: Cell, most_cells: Int, edit rng: random.Rng) -> Stretch? {
+  var stretch = drawn(rng.below(2), start, "")
+  if stretch.flaw(drill) is not none { return none }
+  stretch.cells.append(wander(drill, start, rng.below(most_cells), edit rng))
+  stretch
 }
 
 // Half the time there are none. The rest come early enough to matter, often several to a crossing.

@@ -1,4 +1,4 @@
-import ./fixtures { at, long_lane_text }
+import ./fixtures { at, lane_text, long_row }
 
 const small = "name: Test\nwind: nw 25\nmargin: 5\ncrew: Smith, Jones, 3\nmap:\n*.%\n~=@\n"
 
@@ -94,18 +94,17 @@ test "a bad spot fire is reported with its line" {
     "5",
     "",
   )
-  expect complaint(long_lane_text("spot: {spot}")) == "line 3: {spot_help}"
+  expect complaint(lane_text("spot: {spot}", long_row)) == "line 3: {spot_help}"
 }
 
 test "a spot fire that's off the map is reported with its own line" {
   place = each("9,1", "4,2", "{Int.max_value()},1")
-  expect complaint(long_lane_text("spot: 9 8,1\n\n# Next\nspot: 5 {place}\nspot: 1 1,1"))
+  expect complaint(lane_text("spot: 9 8,1\n\n# Next\nspot: 5 {place}\nspot: 1 1,1", long_row))
     == "line 6: {place} is off the map, which ends at 8,1"
 }
 
 test "a spot fire with no map to land on isn't blamed for that" {
-  expect complaint(long_lane_text("spot: 5 4,1").trim_suffix("*...=..@"))
-    == "there's no * where the fire starts"
+  expect complaint(lane_text("spot: 5 4,1", row: "")) == "there's no * where the fire starts"
 }
 
 test "nothing that's left out gets a default" {

@@ -205,7 +205,7 @@ test "a map with a bad wind change is refused, and no plan is written" with scen
 test "a map with a bad spot fire is refused, and no plan is written" with scenarios {
   spot = each("0 4,1", "1441 4,1", "5 0,1", "5 9,1", "5 4,2", "5 4 1", "4,1")
   with_machine(() => {
-    write_file("bad.txt", fixtures.long_lane_text("spot: {spot}"))
+    write_file("bad.txt", fixtures.lane_text("spot: {spot}", fixtures.long_row))
     refused = run_command("plan.json --map bad.txt")
     expect refused.exit_code == 1 and read_file("plan.json") is none
     expect refused.stderr.starts_with("firebreak: the map isn't valid: line 3: ")
