@@ -186,6 +186,16 @@ test "the debriefing shows that a change saved the plan" {
   ]
 }
 
+test "a gust can delay the fire, and so pass a plan" {
+  steady = lane_report(lane("", margin: 12))
+  expect steady.starts_with("Lane: PLAN FAILS\n")
+  expect steady.ends_with("Its retreat has 11 min to spare at 4,1, which lacks the margin.")
+  gusty = lane_report(lane("change: 5 W 15\nchange: 6 W 10", margin: 12)).lines()
+  expect gusty[0] == "Lane: PLAN PASSES"
+  expect gusty[8] == "With no wind change the plan fails, and the fire burns 3 ha, 0 houses."
+  expect gusty[10].ends_with("Its retreat has 12 min to spare at 4,1.")
+}
+
 test "a change that does nothing gets the plan's line, and no stretch's" {
   expect lane_report(lane("change: 7 W 10")).lines().filter(line => line.contains("no wind change"))
     == ["With no wind change the plan passes, and the fire burns 3 ha, 0 houses."]
@@ -271,5 +281,35 @@ test "embers go out on safe ground, but not on a road" {
     "At minute 3 embers land at 5,1.",
     "At minute 9 embers land at 7,1, and go out on safe ground.",
     "",
+  ]
+}
+
+test "the margin starts at the last cell that's cleared" {
+  drill = lane("spot: 14 7,1", row: "*...=...@")
+  short = report(Board.new(drill, [drawn(0, at(5, 0), "", "EEE")])).lines()
+  expect short[0] == "Lane: PLAN FAILS" and short[4] == "Burnt: 6 ha, 0 houses."
+  expect short[8].ends_with("Its retreat has 4 min to spare at 7,1, which lacks the margin.")
+  long = report(Board.new(drill, [drawn(0, at(5, 0), "EE", "E")])).lines()
+  expect long[0] == "Lane: PLAN PASSES" and long[4] == "Burnt: 4 ha, 0 houses."
+  expect long[8]
+    == "A (Grader) is cleared from minute 6 to 12, with 2 min to spare. The fire never reaches its retreat."
+}
+
+test "two crews with one name are separate, and a house takes its full time whenever it's cleared" {
+  drill = lane("crew: Grader, 2", row: "*....H@")
+  stretches = [0, 1, 0].map(crew => drawn(crew, at(5, 0), "", "E"))
+  expect report(Board.new(drill, stretches)).lines() == [
+    "Lane: PLAN PASSES",
+    "Wind from W 10 km/h, margin 5 min.",
+    "",
+    "Burnt: 5 ha, 0 houses.",
+    "The fire runs off the map.",
+    "With no plan it burns 6 ha, 1 house.",
+    "",
+    "A (Grader) is cleared from minute 2 to 8, with 20 min to spare. Its retreat has 20 min to spare at 6,1.",
+    "",
+    "B (Grader) is cleared from minute 2 to 8, with 20 min to spare. Its retreat has 20 min to spare at 6,1.",
+    "",
+    "C (Grader) is cleared from minute 8 to 14, with 14 min to spare. Its retreat has 14 min to spare at 6,1.",
   ]
 }
