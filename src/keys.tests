@@ -2,16 +2,15 @@ import random
 import ./board { Board }
 import ./fixtures { at, drawn, drill_on }
 import ./plan { Stretch }
+import ./screens { Screen }
 
 const escape = "\x1b"
 
 // The cursor starts at (4, 1).
 fn after(typed: Str) -> App {
-  var state = App.new(Board.new(drill_on("*....~. ....@~."), []))
-  var session = ui.Session.new((80, 24))
-  session.send_keys(typed, uses_alt: false)
-  _ = session.render((edit provider) => with ui.View = edit provider { on_map(edit state) })
-  state
+  var screen = Screen.new(App.new(Board.new(drill_on("*....~. ....@~."), [])), scope: :map_keys)
+  screen.render(typed)
+  screen.state
 }
 
 fn plan_after(typed: Str) -> List<Stretch> { after(typed).board.stretches }

@@ -1,13 +1,14 @@
 import ./board { Board }
 import ./fixtures { at, drawn, drill_on, fenced_plan, random_plan }
 import ./model { Night }
+import ./screens
 
 // The two columns that show a cell, which have to share a style.
 fn tile_at(rows: [List<Run>], cell: Cell) -> Run {
-  columns = rows[cell.y].flat_map(run => run.text.char_list().map(symbol => (symbol, run.style)))
+  columns = screens.columns_of(rows[cell.y])
   (left, right) = (columns[2 * cell.x], columns[2 * cell.x + 1])
-  expect left.1 == right.1
-  Run { text: "{left.0}{right.0}", style: left.1 }
+  expect left.style == right.style
+  Run { text: "{left.symbol}{right.symbol}", style: left.style }
 }
 
 // The cursor is kept off the map, since it hides a cell's color.

@@ -1,10 +1,10 @@
 import extra/tui
 import ./fixtures { at, drawn, drill_on, fenced_plan, random_plan }
 import ./model { Night }
+import ./screens
 
 fn rendered(state: App) -> tui.Frame {
-  var session = ui.Session.new((columns, 20))
-  session.render((edit provider) => with ui.View = edit provider { show(state) })
+  screens.frame_of(state, size: (columns, 20), scope: :sidebar)
 }
 
 // A row's colored words, from left to right.

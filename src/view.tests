@@ -1,4 +1,3 @@
-// A Session runs the view with no terminal.
 import colors
 import random
 import ./board { Board }
@@ -7,19 +6,13 @@ import ./fixtures { grader, tractor }
 import ./map_file
 import ./model
 import ./plan
+import ./screens { Screen, columns_of, frame_of }
 
-fn practice() -> App {
-  App.new(Board.new(map_file.parse(map_file.practice_map), []))
-}
+fn with_no_plan(drill: exercise.Exercise) -> App { App.new(Board.new(drill, [])) }
 
-fn render(edit session: ui.Session, edit state: App) -> tui.Frame {
-  session.render((edit provider) => with ui.View = edit provider { show(edit state) })
-}
-
+// On the practice map.
 fn frame_after(typed: Str, size: (Int, Int) = (80, 24)) -> tui.Frame {
-  var state = practice(), session = ui.Session.new(size)
-  session.send_keys(typed, uses_alt: false)
-  render(edit session, edit state)
+  frame_of(with_no_plan(map_file.parse(map_file.practice_map)), typed, size)
 }
 
 fn screen_after(typed: Str) -> Text { frame_after(typed).text() }
@@ -43,10 +36,10 @@ test "the lines under the map are about the cursor's cell and the selected stret
 ) {
   (drill, stretches) = fixtures.fenced_plan(seed)
   night = model.night(drill, stretches)
-  var state = App.new(Board.new(drill, stretches)), session = ui.Session.new((160, 24))
+  var state = App.new(Board.new(drill, stretches))
   state.cursor = fixtures.at(Int(x) % drill.width(), Int(y) % drill.height())
   state.selected = Size.of(stretches.size - 1)
-  screen = render(edit session, edit state).text()
+  screen = frame_of(state, size: (160, 24)).text()
   expect screen.contains(match night.arrivals.get(state.cursor) {
     some(minute) if night.burnt.has(state.cursor) => ": the fire arrives at minute {minute}."
     some(minute) => ": the fire stops here at minute {minute}."
@@ -102,13 +95,14 @@ test "the staging ground alone clears nothing, in red, and its stretch keeps its
 }
 
 test "whatever is pressed, the plan is valid and the pen is at its end" (seed: u64) {
-  var state = App.new(Board.new(fixtures.drill_on("*..%~. ..@.~. .T.=.S"), []))
-  var session = ui.Session.new((60, 16)), rng = random.new(seed)
-  _ = render(edit session, edit state)
+  var screen = Screen.new(with_no_plan(fixtures.drill_on("*..%~. ..@.~. .T.=.S")), (60, 16))
+  var rng = random.new(seed)
+  screen.render()
   for _ in 0..60 {
-    events = session.active_events().filter(event => event is not :key(:char('q'), _))
-    session.send_event(events[rng.below(events.size)])
-    _ = render(edit session, edit state)
+    events = screen.session.active_events().filter(event => event is not :key(:char('q'), _))
+    screen.session.send_event(events[rng.below(events.size)])
+    screen.render()
+    state = screen.state
     stretches = state.board.stretches
     expect stretches.all(stretch => stretch.flaw(state.board.drill) is none)
     expect (state.selected is none) == stretches.is_empty()
@@ -133,22 +127,20 @@ test "a replay shows the fire and the crews at one minute" {
 }
 
 test "a replay plays by itself, and stops at the end" {
-  var state = App.new(Board.new(fixtures.drill_on("*@"), [])), session = ui.Session.new((80, 24))
-  session.send_keys("p")
-  for _ in 0..20 {
-    _ = render(edit session, edit state)
-    session.advance(1s)
+  var screen = Screen.new(with_no_plan(fixtures.drill_on("*@")))
+  screen.render("p")
+  for _ in 1..20 {
+    screen.session.advance(1s)
+    screen.render()
   }
 
-  expect state.replay == app.Replay { minute: 12, is_playing: false }
+  expect screen.state.replay == app.Replay { minute: 12, is_playing: false }
 }
 
 test "a replay runs on to a spot fire that starts after the first fire has stopped" {
-  var state = App.new(Board.new(fixtures.long_lane("spot: 40 7,1"), []))
-  var session = ui.Session.new((80, 24))
   (minute, row) = each((39, "==. . #1"), (40, "==. ^^#1"), (58, "==^^. #1"))
-  session.send_keys("p" + "]".repeat(minute))
-  expect render(edit session, edit state).text().contains(each("Minute {minute}\n", row))
+  frame = frame_of(with_no_plan(fixtures.long_lane("spot: 40 7,1")), "p" + "]".repeat(minute))
+  expect frame.text().contains(each("Minute {minute}\n", row))
 }
 
 test "two crews together can contain the practice fire" {
@@ -164,8 +156,8 @@ fn with_tankers(crews: Int) -> exercise.Exercise {
 
 test "a dozen crews leave room for the plan's figures" {
   stretch = fixtures.drawn(0, fixtures.at(17, 12), "")
-  var state = App.new(Board.new(with_tankers(12), [stretch])), session = ui.Session.new((80, 24))
-  expect render(edit session, edit state).text().contains(each("none!", "runs off the map"))
+  frame = frame_of(App.new(Board.new(with_tankers(12), [stretch])))
+  expect frame.text().contains(each("none!", "runs off the map"))
 }
 
 test "however many crews and stretches there are, the sidebar shows each of its parts" (
@@ -180,9 +172,8 @@ test "however many crews and stretches there are, the sidebar shows each of its 
   })
 
   selected = Int(choice) % stretches.size
-  var state = App { ..App.new(Board.new(drill, stretches)), selected }
-  var session = ui.Session.new((80, 24 + Int(extra_rows) % 30))
-  screen = render(edit session, edit state).text()
+  state = App { ..App.new(Board.new(drill, stretches)), selected }
+  screen = frame_of(state, size: (80, 24 + Int(extra_rows) % 30)).text()
   crew = stretches[selected].crew
   expect screen.contains(" {crew + 1} {drill.crews[crew].name} ")
   expect screen.contains(">{plan.letter(selected)} ")
@@ -194,9 +185,7 @@ test "however many crews and stretches there are, the sidebar shows each of its 
 // The screen's lines, on a copy of the practice map that has these `change:` lines.
 fn lines_with(changes: Str, typed: Str = "", columns: Int = 80) -> List<Text> {
   drill = map_file.parse(changes + map_file.practice_map)
-  var state = App.new(Board.new(drill, [])), session = ui.Session.new((columns, 24))
-  session.send_keys(typed, uses_alt: false)
-  render(edit session, edit state).text().lines().map(line => "{line.trim()}")
+  frame_of(with_no_plan(drill), typed, (columns, 24)).text().lines().map(line => "{line.trim()}")
 }
 
 const two_changes = "change: 50 S 30\nchange: 25 SW 45\n"
@@ -252,8 +241,8 @@ fn on_terminal(frame: tui.Frame, palette: colors.ColorSupport) -> List<List<Run>
 }
 
 fn stands_out(row: [Run], column: Int, symbol: Char) -> Bool {
-  (shown, style) = row.flat_map(run => run.text.char_list().map(each => (each, run.style)))[column]
-  shown == symbol and style.color != style.background
+  shown = columns_of(row)[column]
+  shown.symbol == symbol and shown.style.color != shown.style.background
 }
 
 test "with 16 colors, unburnt scrub and grass show on the map and in a replay" {
@@ -283,7 +272,7 @@ test "nothing on any screen is drawn in its background's color" (seed: u64, minu
   (drill, stretches) = each(fixtures.random_plan(seed), fixtures.fenced_plan(seed))
   opened = App { ..App.new(Board.new(drill, stretches)), cursor: fixtures.at(0, 0) }
   replay = app.Replay { minute: Int(minute) % 80, is_playing: false }
-  var states: List<App> = [
+  states: List<App> = [
     opened,
     App { ..opened, shows_minutes: true, notice: "No.", save_failure: "full" },
     App { ..opened, replay },
@@ -291,9 +280,8 @@ test "nothing on any screen is drawn in its background's color" (seed: u64, minu
     App { ..opened, page: :help },
     App { ..opened, page: :debriefing(debrief.report(opened.board)) },
   ]
-  for edit state in states {
-    var session = ui.Session.new((80, 24))
-    frame = render(edit session, edit state)
+  for state in states {
+    frame = frame_of(state)
     for palette in [colors.ColorSupport.ansi16, :ansi256] {
       for row in on_terminal(frame, palette) { expect row.filter(is_unreadable) == [] }
     }
@@ -305,12 +293,11 @@ test "burnt ground never has the background of unburnt ground" (seed: u64, when:
   night = model.night(drill, [])
   replay = when.map(minute => app.Replay { minute: Int(minute), is_playing: false })
   var frame = tui.Frame.new((2 * drill.width(), drill.height()))
-  map_view.paint(edit frame, App { ..App.new(Board.new(drill, [])), replay })
+  map_view.paint(edit frame, App { ..with_no_plan(drill), replay })
   var burnt = List<tui.Color>(), unburnt = List<tui.Color>()
   for y, row in on_terminal(frame, each(colors.ColorSupport.ansi16, :ansi256)) {
-    backgrounds = row.flat_map(run => List.filled(run.text.size, run.style.background))
-    for column, color in backgrounds {
-      cell = fixtures.at(column / 2, y)
+    for index, column in columns_of(row) {
+      (cell, color) = (fixtures.at(index / 2, y), column.style.background)
       has_burnt =
         night.burnt.has(cell) and night.arrivals[cell] <= (replay?.minute else Int.max_value())
       if has_burnt { burnt.push_unique(color) } else { unburnt.push_unique(color) }
