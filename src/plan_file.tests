@@ -2,61 +2,33 @@
 import random
 import system { FakeDisk }
 import unix
-import extra/tui
-import server/scenarios {
-  CommandResult, HostProcess, becomes_true, read_file, run_command, start_command, write_file,
-}
+import server/scenarios { CommandResult, HostProcess, read_file, run_command, write_file }
 import ./fixtures { grader, tractor }
+import ./machine { Ending, end, press, report_on, screen_of, start_showing, with_machine }
 import ./main as program
 
-fn with_machine(scene: fn()) {
-  scenarios.run(program.main, autostart: false, () => {
-    write_file("map.txt", fixtures.map_text("*....@"))
-    scene()
-  })
-}
-
-fn screen_of(process: HostProcess) -> Text {
-  var pane = tui.Pane.new(80, 24, 0)
-  _ = pane.push(process.terminal_output().bytes)
-  pane.frame(0).text()
-}
-
-fn press(process: HostProcess, typed: Str, expected: Str) {
-  process.type_text(typed)
-  expect becomes_true(2s, () => screen_of(process).contains(expected))
-}
-
-fn start_showing(arguments: Str, expected: Str) -> HostProcess {
-  process = start_command(arguments, has_terminal: true)
-  press(process, "", expected)
-  process
-}
-
-fn quit(process: HostProcess) -> Int? {
-  process.type_text("q")
-  process.wait_for_exit(10s)
-}
-
-test "a plan is saved however the program ends, and keeps its own map" with scenarios {
-  ending = each("quit", "ctrl-c", "hang up", "killed later")
+// Draws a plan and calls `stop`. The plan has to open again, even once map.txt has changed.
+fn expect_plan_outlives(stop: fn(HostProcess) -> Int?) {
   with_machine(() => {
     first = start_showing("plan.json --map map.txt", "NO PLAN YET")
     press(first, "hhh  lll", "PLAN PASSES")
-    match ending {
-      "quit" => first.type_text("q")
-      "ctrl-c" => first.type_text("\x03")
-      "hang up" => first.signal(:hup)
-      else => {
-        scenarios.wait(1s)
-        first.signal(:kill)
-      }
-    }
-
-    expect first.wait_for_exit(10s) is not none
+    expect stop(first) is not none
     write_file("map.txt", fixtures.map_text("*....@", wind: "W 90"))
-    expect quit(start_showing("plan.json", "from minute 6 to 8, with 12 min to spare")) == 0
+    expect end(start_showing("plan.json", "from minute 6 to 8, with 12 min to spare")) == 0
     expect run_command("plan.json --map map.txt").stderr.contains("drawn on another map")
+  })
+}
+
+test "a plan is saved however the program ends, and keeps its own map" with scenarios {
+  ending = each(Ending.all)
+  expect_plan_outlives(process => end(process, ending))
+}
+
+test "a plan is saved as it changes, so killing the program later doesn't lose it" with scenarios {
+  expect_plan_outlives(process => {
+    scenarios.wait(1s)
+    process.signal(:kill)
+    process.wait_for_exit(10s)
   })
 }
 
@@ -70,7 +42,7 @@ test "two members on one file don't overwrite each other" with scenarios {
     is_first_saved = read_file("plan.json") is some(saved) and saved.contains(`"crew":0`)
     (winner, loser) = if is_first_saved { (first, second) } else { (second, first) }
     expect screen_of(loser).contains("NOT SAVED")
-    expect quit(winner) == 0 and quit(loser) == 1
+    expect end(winner) == 0 and end(loser) == 1
     kept = (read_file("plan.json") else "") + (read_file("plan.json.spare1") else "")
     expect kept.contains(`"crew":0`) and kept.contains(`"crew":1`)
   })
@@ -87,10 +59,10 @@ test "a refused save doesn't make another member's plan fair game later" with sc
 
     // The first member ends up with a plan that the second had along the way.
     first.type_text("2")
-    expect quit(first) == 0
+    expect end(first) == 0
     scenarios.wait(1s)
-    expect run_command("plan.json --report").stdout.contains("from minute 2 to 12")
-    expect quit(second) == 1
+    expect report_on("plan.json").contains("from minute 2 to 12")
+    expect end(second) == 1
   })
 }
 
@@ -140,7 +112,7 @@ test "a save that fails at any step is tried again" with scenarios {
     scenarios.wait(1s)
     expect not screen_of(process).contains("NOT SAVED")
     expect read_file("plan.json") is some(saved) and saved.contains(`"crew":1`)
-    expect quit(process) == 0
+    expect end(process) == 0
   })
 }
 
@@ -155,7 +127,7 @@ test "a power cut during a save leaves the old plan or the new one" with scenari
     scenarios.wait(program.save_interval + delay)
     scenarios.power_loss()
     scenarios.set_disk_fault(:ok)
-    expect quit(start_showing("plan.json", "PLAN PASSES")) == 0
+    expect end(start_showing("plan.json", "PLAN PASSES")) == 0
   })
 }
 
@@ -217,8 +189,8 @@ test "--report prints the debriefing of a saved plan" with scenarios {
     expect run_command("plan.json --report").stderr.contains("there's no saved plan")
     process = start_showing("plan.json --map map.txt", "NO PLAN YET")
     process.type_text("hhh  lll")
-    expect quit(process) == 0
-    expect run_command("plan.json --report").stdout.lines() == [
+    expect end(process) == 0
+    expect report_on("plan.json").lines() == [
       "Test: PLAN PASSES",
       "Wind from N 0 km/h, margin 10 min.",
       "",
@@ -238,9 +210,9 @@ test "a saved plan keeps the change that turns its flank into the head" with sce
     press(process, tractor + grader, "B (Grader) is never finished")
     expect not screen_of(process).contains("With no wind change")
     press(process, "d", "With no wind change it is cleared from minute 16 to 42")
-    expect quit(process) == 0
+    expect end(process) == 0
     write_file("map.txt", map_file.practice_map)
-    expect run_command("plan.json --report").stdout.lines() == [
+    expect report_on("plan.json").lines() == [
       "Wombat Flat: PLAN FAILS",
       "Wind from W 20 km/h, margin 10 min.",
       "At minute 25 the wind changes to SW 45 km/h.",
@@ -267,9 +239,9 @@ test "a saved plan keeps the spot fire behind its line" with scenarios {
     write_file("map.txt", "spot: {minute} 20,8\n" + map_file.practice_map)
     process = start_showing("plan.json --map map.txt", "NO PLAN YET")
     press(process, tractor + grader + "d", "At minute {minute} embers land at 20,8.")
-    expect quit(process) == 0
+    expect end(process) == 0
     write_file("map.txt", map_file.practice_map)
-    expect run_command("plan.json --report").stdout.lines() == [
+    expect report_on("plan.json").lines() == [
       "Wombat Flat: {headline}",
       "Wind from W 20 km/h, margin 10 min.",
       "At minute {minute} embers land at 20,8.",
@@ -305,17 +277,6 @@ test "a plan from an earlier version keeps its minutes" with scenarios {
   })
 }
 
-type Ending = quit | ctrl_c | sigterm | hang_up
-
-fn end(process: HostProcess, ending: Ending) {
-  match ending {
-    :quit => process.type_text("q")
-    :ctrl_c => process.type_text("\x03")
-    :sigterm => process.signal(:term)
-    :hang_up => process.signal(:hup)
-  }
-}
-
 // A member who has drawn README.md's plan, and left it open.
 fn with_two_stretches(path: Str) -> HostProcess {
   process = start_showing(path, "NO PLAN YET")
@@ -323,8 +284,6 @@ fn with_two_stretches(path: Str) -> HostProcess {
   scenarios.wait(1s)
   process
 }
-
-fn report_on(path: Str) -> Text { run_command("{path} --report").stdout }
 
 fn has_two_stretches(path: Str) -> Bool {
   report = report_on(path)
@@ -350,7 +309,7 @@ test "a saved plan that someone replaces goes to the first spare that's free" wi
     first = with_two_stretches("team.json")
     second = start_showing("team.json", "PLAN PASSES")
     second.type_text("xx")
-    expect quit(second) == 0 and quit(first) == 1
+    expect end(second) == 0 and end(first) == 1
     spare = if is_taken { "team.json.spare2" } else { "team.json.spare1" }
     expect last_words(first).contains(spare) and not last_words(first).contains("stretches")
     expect report_on("team.json").contains("NO PLAN YET") and has_two_stretches(spare)
@@ -362,19 +321,19 @@ test "a saved plan that's deleted is written again, with no message" with scenar
   with_machine(() => {
     process = with_two_stretches("team.json")
     scenarios.remove_file("team.json")
-    expect quit(process) == 0 and last_words(process) == ""
+    expect end(process) == 0 and last_words(process) == ""
     expect has_two_stretches("team.json") and read_file("team.json.spare1") is none
   })
 }
 
 test "a member who only looks leaves nothing behind" with scenarios {
   with_machine(() => {
-    expect quit(with_two_stretches("team.json")) == 0
+    expect end(with_two_stretches("team.json")) == 0
     looker = start_showing("team.json", "PLAN PASSES")
     press(looker, "kkhp]", "Minute 1")
     third = start_showing("team.json", "PLAN PASSES")
     third.type_text("\tx")
-    expect quit(third) == 0 and quit(looker) == 0 and last_words(looker) == ""
+    expect end(third) == 0 and end(looker) == 0 and last_words(looker) == ""
     expect has_only_tractor("team.json") and read_file("team.json.spare1") is none
   })
 }
@@ -387,8 +346,7 @@ test "a plan marked NOT SAVED goes to a spare, however the program ends" with sc
     first.type_text(tractor)
     scenarios.wait(1s)
     press(second, tractor + grader, "NOT SAVED")
-    end(second, ending)
-    expect second.wait_for_exit(10s) is not none
+    expect end(second, ending) is not none
     expect has_only_tractor("team.json") and has_two_stretches("team.json.spare1")
   })
 }
@@ -398,7 +356,7 @@ test "a plan whose folder has gone is printed" with scenarios {
     scenarios.main_host().run_function(() => io.make_folders("night"))
     process = with_two_stretches("night/team.json")
     scenarios.main_host().run_function(() => io.remove_tree("night"))
-    expect quit(process) == 1
+    expect end(process) == 1
     [printed, message] = last_words(process).lines() else panic("expected a plan and a message")
     expect message
       == "firebreak: can't save the plan, so it's printed above, to paste into a file: "
@@ -493,8 +451,7 @@ test "whatever is done to its file, a changed plan ends up in one, and displaces
       scenarios.wait(10ms)
     }
 
-    end(process, ending)
-    exit_code = process.wait_for_exit(10s) else panic("it didn't end")
+    exit_code = end(process, ending) else panic("it didn't end")
 
     // Nobody could tell someone else's save from the member's own, if it's of a plan that they had.
     may_write =
@@ -528,7 +485,7 @@ test "members who all end at once each keep their plan, even on a slow disk" wit
     for index, member in members { member.type_text("{"h".repeat(index)} ") }
     scenarios.wait(10ms)
     scenarios.set_disk_fault(:slow(delay))
-    for member in members { end(member, ending) }
+    for member in members { ending.send_to(member) }
     expect members.all(member => member.wait_for_exit(5m) is not none)
     scenarios.set_disk_fault(:ok)
     kept = ["", ".spare1", ".spare2", ".spare3"].filter_map(name => read_file("plan.json{name}"))
@@ -545,7 +502,7 @@ test "a signal during the last save doesn't cut it short" with scenarios {
     meddle(:scribble)
     press(process, Drawing.quick.keys, "NOT SAVED")
     scenarios.set_disk_fault(:slow(50ms))
-    end(process, ending)
+    ending.send_to(process)
     scenarios.wait_for(5s, () => process.terminal_output().contains(leaves_screen))
     process.signal(signal)
     expect process.wait_for_exit(1m) is not none
@@ -561,7 +518,7 @@ test "a plan is in a file or printed, wherever the disk fails in the last save" 
     scenarios.wait(1s)
     meddle(meddling)
     scenarios.set_disk_fault(:error_after(steps), optional: true)
-    exit_code = quit(process)
+    exit_code = end(process)
     scenarios.set_disk_fault(:ok)
     words = last_words(process)
     if holds_drawing("plan.json", :quick) {
@@ -580,7 +537,7 @@ test "a file that can't be written is left alone, and gets a spare" with scenari
     process = start_showing("plan.json", "A (Quick)")
     scenarios.main_host().edit_disk((edit disk) => disk.denied = ["plan.json"])
     press(process, Drawing.slow.keys, "NOT SAVED")
-    expect quit(process) == 1
+    expect end(process) == 1
     scenarios.main_host().edit_disk((edit disk) => disk.denied = [])
     expect holds_drawing("plan.json", :quick) and holds_drawing("plan.json.spare1", :slow)
   })
