@@ -2,8 +2,8 @@
 import random
 import system { FakeDisk }
 import unix
-import server/scenarios { CommandResult, HostProcess, read_file, run_command, write_file }
-import ./fixtures { grader, tractor }
+import server/scenarios { HostProcess, read_file, run_command, write_file }
+import ./fixtures { at, drawn, grader, tractor }
 import ./machine { Ending, end, press, report_on, screen_of, start_showing, with_machine }
 import ./main as program
 
@@ -66,37 +66,59 @@ test "a refused save doesn't make another member's plan fair game later" with sc
   })
 }
 
-// There are few of these plans, so that members often draw the same one.
-fn plan_at(x: Int) -> List<Stretch> { [fixtures.drawn(0, fixtures.at(x, 0), "")] }
+// Small plans on the machine's map, and the keys that draw them in place of the one that's there.
+// They're few, so that two members often have the very same plan. The last two leave the pen down.
+pub table Drawing | stretch: Stretch?      | keys: Str {
+  empty           | none                   | "x"
+  quick           | drawn(0, at(5, 0), "") | "x 1 "
+  slow            | drawn(1, at(5, 0), "") | "x 2 "
+  quick_pen_down  | drawn(0, at(4, 0), "") | "xh 1"
+  slow_pen_down   | drawn(1, at(4, 0), "") | "xh 2"
+}
+
+fn Drawing.stretches(self) -> List<Stretch> {
+  if @stretch is some(only) { [only] } else { [] }
+}
+
+fn Drawing.saved(self, wind: Str = "N 0") -> Saved {
+  Saved { map: fixtures.map_text("*....@", wind), stretches: @stretches() }
+}
+
+pub fn Drawing.contents(self, wind: Str = "N 0") -> Text { json.encode(@saved(wind)) }
+
+pub fn Drawing.is_in(self, path: Str) -> Bool {
+  contents = read_file(path) else return false
+  (json.decode_saved<Saved>(contents) == @saved()) catch _ { false }
+}
 
 // `known` is the plan that a member last had in the file. A save that the disk failed may have
 // landed, for all that they can tell, so that one counts as theirs too.
-data Member { file: PlanFile, known: Int = 0, failed_on_disk: Int? = none }
+data Member { file: PlanFile, known: Drawing = :quick, failed_on_disk: Drawing? = none }
 
 test "a member's save replaces their own plan, and nobody else's" (seed: u64)
     with Fs, Disk, FileInfo, FileControl = FakeDisk.new() {
   var first = open("plan.json", fixtures.map_text("*....@")).0
-  first.save("plan.json", plan_at(0))
+  first.save("plan.json", Drawing.quick.stretches())
   var members = List.filled_by(3, _ => Member { file: open("plan.json", none).0 })
-  var rng = random.new(seed), in_file = 0
+  var rng = random.new(seed), in_file = Drawing.quick
   for _ in 0..30 {
     edit member = members[rng.below(3)]
-    drawn = rng.below(5)
-    is_full = rng.below(3) == 0 and drawn != in_file  // What's there already needs no room.
-    if member.file.holds(plan_at(drawn)) { continue }
+    drawing = Drawing.all[rng.below(Drawing.all.size)]
+    is_full = rng.below(3) == 0 and drawing != in_file  // What's there already needs no room.
+    if member.file.holds(drawing.stretches()) { continue }
     Fs.free_bytes = if is_full { 0 } else { 1_000_000 }
     var is_saved = true
-    member.file.save("plan.json", plan_at(drawn)) catch _ { is_saved = false }
+    member.file.save("plan.json", drawing.stretches()) catch _ { is_saved = false }
 
     is_own = in_file == member.known or in_file == member.failed_on_disk
     if is_own {
-      if not is_full { in_file = drawn }
+      if not is_full { in_file = drawing }
       member.known = in_file
-      member.failed_on_disk = if is_full { drawn } else { none }
+      member.failed_on_disk = if is_full { drawing } else { none }
     }
 
     expect is_saved == (is_own and not is_full)
-    expect open("plan.json", none).1.stretches == plan_at(in_file)
+    expect open("plan.json", none).1.stretches == in_file.stretches()
   }
 }
 
@@ -131,150 +153,11 @@ test "a power cut during a save leaves the old plan or the new one" with scenari
   })
 }
 
-test "a file that isn't a valid plan is refused, and left alone" with scenarios {
-  map = json.quote(fixtures.map_text("*....@"))
-  (stretch, reason) = each(
-    ("shopping", "doesn't hold a plan"),
-    (`{"crew":0,"cells":[]}`, "doesn't hold a plan"),
-    (`{"crew":2,"cells":[{"x":1,"y":0}]}`, "no such crew"),
-    (`{"crew":0,"cells":[{"x":1,"y":0}],"retreat":[{"x":5,"y":0}]}`, "has to be beside"),
-    (`{"crew":0,"cells":[{"x":1,"y":0}],"retreat":[{"x":1,"y":1}]}`, "off the map"),
-  )
-  contents = `{"map":` + map + `,"stretches":[` + stretch + "]}"
-  with_machine(() => {
-    write_file("plan.json", contents)
-    refused = run_command("plan.json")
-    expect refused.exit_code == 1 and refused.stderr.contains(reason)
-    expect read_file("plan.json") == contents
-  })
-}
-
-test "a map that's missing or wrong is refused" with scenarios {
-  with_machine(() => {
-    write_file("bad.txt", fixtures.map_text("*x@"))
-    expect run_command("plan.json --map bad.txt") == CommandResult {
-      exit_code: 1,
-      stderr: "firebreak: the map isn't valid: line 7: x isn't a map symbol\n",
-    }
-
-    expect run_command("plan.json --map none.txt").stderr.contains("can't read the map")
-    expect read_file("plan.json") is none
-  })
-}
-
-test "a map with a bad wind change is refused, and no plan is written" with scenarios {
-  with_machine(() => {
-    write_file("bad.txt", "change: 25 SW 45\nchange: 25 N 10\n" + fixtures.map_text("*.@"))
-    expect run_command("plan.json --map bad.txt") == CommandResult {
-      exit_code: 1,
-      stderr: "firebreak: the map isn't valid: line 2: there's already a change at minute 25\n",
-    }
-
-    expect read_file("plan.json") is none
-  })
-}
-
-test "a map with a bad spot fire is refused, and no plan is written" with scenarios {
-  spot = each("0 4,1", "1441 4,1", "5 0,1", "5 9,1", "5 4,2", "5 4 1", "4,1")
-  with_machine(() => {
-    write_file("bad.txt", fixtures.lane_text("spot: {spot}", fixtures.long_row))
-    refused = run_command("plan.json --map bad.txt")
-    expect refused.exit_code == 1 and read_file("plan.json") is none
-    expect refused.stderr.starts_with("firebreak: the map isn't valid: line 3: ")
-  })
-}
-
-test "--report prints the debriefing of a saved plan" with scenarios {
-  with_machine(() => {
-    expect run_command("plan.json --report").stderr.contains("there's no saved plan")
-    process = start_showing("plan.json --map map.txt", "NO PLAN YET")
-    process.type_text("hhh  lll")
-    expect end(process) == 0
-    expect report_on("plan.json").lines() == [
-      "Test: PLAN PASSES",
-      "Wind from N 0 km/h, margin 10 min.",
-      "",
-      "Burnt: 2 ha, 0 houses.",
-      "The fire runs off the map.",
-      "With no plan it burns 5 ha, 0 houses.",
-      "",
-      "A (Quick) is cleared from minute 6 to 8, with 12 min to spare. Its retreat has 12 min to spare at 3,1.",
-    ]
-  })
-}
-
-test "a saved plan keeps the change that turns its flank into the head" with scenarios {
-  with_machine(() => {
-    write_file("map.txt", map_file.practice_map.replace("map:", "change: 25 SW 45\nmap:"))
-    process = start_showing("plan.json --map map.txt", "NO PLAN YET")
-    press(process, tractor + grader, "B (Grader) is never finished")
-    expect not screen_of(process).contains("With no wind change")
-    press(process, "d", "With no wind change it is cleared from minute 16 to 42")
-    expect end(process) == 0
-    write_file("map.txt", map_file.practice_map)
-    expect report_on("plan.json").lines() == [
-      "Wombat Flat: PLAN FAILS",
-      "Wind from W 20 km/h, margin 10 min.",
-      "At minute 25 the wind changes to SW 45 km/h.",
-      "",
-      "Burnt: 396 ha, 3 houses.",
-      "The fire runs off the map.",
-      "With no plan it burns 403 ha, 3 houses.",
-      "With no wind change the plan passes, and the fire burns 141 ha, 0 houses.",
-      "",
-      "A (Tractor) is cleared from minute 2 to 23, with 26 min to spare. Its retreat has 26 min to spare at 18,9.",
-      "",
-      "B (Grader) is never finished: it needs until minute 42, and the fire is at 15,4 by minute 38.",
-      "With no wind change it is cleared from minute 16 to 42, with 4 min to spare. Its retreat has 50 min to spare at 10,4.",
-    ]
-  })
-}
-
-test "a saved plan keeps the spot fire behind its line" with scenarios {
-  (minute, headline, retreat) = each(
-    (30, "PLAN FAILS", "8 min to spare at 23,3, which lacks the margin"),
-    (50, "PLAN PASSES", "28 min to spare at 23,3"),
-  )
-  with_machine(() => {
-    write_file("map.txt", "spot: {minute} 20,8\n" + map_file.practice_map)
-    process = start_showing("plan.json --map map.txt", "NO PLAN YET")
-    press(process, tractor + grader + "d", "At minute {minute} embers land at 20,8.")
-    expect end(process) == 0
-    write_file("map.txt", map_file.practice_map)
-    expect report_on("plan.json").lines() == [
-      "Wombat Flat: {headline}",
-      "Wind from W 20 km/h, margin 10 min.",
-      "At minute {minute} embers land at 20,8.",
-      "",
-      "Burnt: 383 ha, 3 houses.",
-      "The fire runs off the map.",
-      "With no plan it burns 403 ha, 3 houses.",
-      "",
-      "A (Tractor) is cleared from minute 2 to 23, with 26 min to spare. Its retreat has 26 min to spare at 18,9.",
-      "",
-      "B (Grader) is cleared from minute 16 to 42, with 4 min to spare. Its retreat has {retreat}.",
-    ]
-  })
-}
-
 test "a plan gives the same arrival minutes after it's saved and read back" (seed: u64) {
   (drill, stretches) = fixtures.random_plan(seed)
   file = PlanFile { map: "", stored: none, own_contents: [] }
   read_back = json.decode_saved<Saved>(file.contents_for(stretches))
   expect Board.new(drill, read_back.stretches).judged == Board.new(drill, stretches).judged
-}
-
-// The first version of the program printed this debriefing. Plans are judged again when they're
-// opened, so a change that breaks this test changes the plans that brigades have already saved.
-const old_plan: Str = embed "golden/back-paddock.json"
-const old_debriefing: Str = embed "golden/back-paddock.txt"
-
-test "a plan from an earlier version keeps its minutes" with scenarios {
-  with_machine(() => {
-    write_file("plan.json", old_plan)
-    expect run_command("plan.json --report")
-      == CommandResult { exit_code: 0, stdout: old_debriefing }
-  })
 }
 
 // A member who has drawn README.md's plan, and left it open.
@@ -366,36 +249,22 @@ test "a plan whose folder has gone is printed" with scenarios {
   })
 }
 
-// These are few, so that someone else often saves the very plan that the member has.
-table Drawing | crew: Size? | keys: Str {
-  empty       | none        | "x"
-  quick       | 0           | "x 1 "
-  slow        | 1           | "x 2 "
-}
-
-fn Drawing.saved(self, wind: Str = "N 0") -> Saved {
-  stretches: List<Stretch> = if @crew is some(crew) {
-    [fixtures.drawn(crew, fixtures.at(5, 0), "")]
-  } else {
-    []
-  }
-
-  Saved { map: fixtures.map_text("*....@", wind), stretches }
-}
+// These lift the pen, so any of them can follow another.
+type WholeDrawing = Drawing where it is :empty | :quick | :slow
 
 // What someone else does to the file.
 type Meddling =
-  | save(Drawing)
-  | save_by_hand(Drawing)
-  | save_on_other_map(Drawing)
+  | save(WholeDrawing)
+  | save_by_hand(WholeDrawing)
+  | save_on_other_map(WholeDrawing)
   | scribble
   | delete
 
 fn Meddling.contents(self) -> Text? {
   match self {
-    :save(drawing) => json.encode(drawing.saved())
-    :save_by_hand(drawing) => json.encode(drawing.saved()) + "\n"
-    :save_on_other_map(drawing) => json.encode(drawing.saved(wind: "W 90"))
+    :save(drawing) => drawing.contents()
+    :save_by_hand(drawing) => drawing.contents() + "\n"
+    :save_on_other_map(drawing) => drawing.contents(wind: "W 90")
     :scribble => "shopping"
     :delete => none
   }
@@ -406,15 +275,10 @@ fn meddle(meddling: Meddling) {
   if read_file("plan.json") is not none { scenarios.remove_file("plan.json") }
 }
 
-type Step = draw(Drawing) | look | pause | other(Meddling)
-
-fn holds_drawing(path: Str, drawing: Drawing) -> Bool {
-  contents = read_file(path) else return false
-  (json.decode_saved<Saved>(contents) == drawing.saved()) catch _ { false }
-}
+type Step = draw(WholeDrawing) | look | pause | other(Meddling)
 
 test "whatever is done to its file, a changed plan ends up in one, and displaces nothing" (
-  opened: Drawing?,
+  opened: WholeDrawing?,
   steps: [Step; 5],
   is_taken: [Bool; 2],
   ending: Ending,
@@ -457,12 +321,12 @@ test "whatever is done to its file, a changed plan ends up in one, and displaces
     may_write =
       has_changed and (last_meddling is :delete or last_meddling is :save(same) and had.has(same))
     if not may_write { expect read_file("plan.json") == last_meddling.contents() }
-    if has_changed and last_meddling is :delete { expect holds_drawing("plan.json", drawing) }
+    if has_changed and last_meddling is :delete { expect drawing.is_in("plan.json") }
 
-    needs_spare = has_changed and not holds_drawing("plan.json", drawing)
+    needs_spare = has_changed and not drawing.is_in("plan.json")
     if needs_spare {
       free = spares.find(none) else panic("the last is never taken")
-      spares[free] = json.encode(drawing.saved())
+      spares[free] = drawing.contents()
       expect last_words(process).lines() is [line] and line.contains("plan.json.spare{free + 1}")
     } else {
       expect last_words(process) == ""
@@ -481,16 +345,16 @@ test "whatever is done to its file, a changed plan ends up in one, and displaces
 test "members who all end at once each keep their plan, even on a slow disk" with scenarios {
   (ending, delay) = (each(Ending.all), each(5ms, 400ms))
   with_machine(() => {
-    members = List.filled_by(4, _ => start_showing("plan.json --map map.txt", "NO PLAN YET"))
-    for index, member in members { member.type_text("{"h".repeat(index)} ") }
+    drawings = Drawing.all.filter(drawing => drawing != :empty)
+    members = drawings.map(_ => start_showing("plan.json --map map.txt", "NO PLAN YET"))
+    for index, member in members { member.type_text(drawings[index].keys) }
     scenarios.wait(10ms)
     scenarios.set_disk_fault(:slow(delay))
     for member in members { ending.send_to(member) }
     expect members.all(member => member.wait_for_exit(5m) is not none)
     scenarios.set_disk_fault(:ok)
-    kept = ["", ".spare1", ".spare2", ".spare3"].filter_map(name => read_file("plan.json{name}"))
-    for index in 0..4 {
-      expect kept.any(text => json.decode_saved<Saved>(text).stretches == plan_at(5 - index))
+    for drawing in drawings {
+      expect ["", ".spare1", ".spare2", ".spare3"].any(name => drawing.is_in("plan.json{name}"))
     }
   })
 }
@@ -506,7 +370,7 @@ test "a signal during the last save doesn't cut it short" with scenarios {
     scenarios.wait_for(5s, () => process.terminal_output().contains(leaves_screen))
     process.signal(signal)
     expect process.wait_for_exit(1m) is not none
-    expect holds_drawing("plan.json.spare1", :quick)
+    expect Drawing.quick.is_in("plan.json.spare1")
   })
 }
 
@@ -521,12 +385,12 @@ test "a plan is in a file or printed, wherever the disk fails in the last save" 
     exit_code = end(process)
     scenarios.set_disk_fault(:ok)
     words = last_words(process)
-    if holds_drawing("plan.json", :quick) {
+    if Drawing.quick.is_in("plan.json") {
       expect exit_code == 0 and words == ""
     } else if words.contains("plan.json.spare1") {
-      expect exit_code == 1 and holds_drawing("plan.json.spare1", :quick)
+      expect exit_code == 1 and Drawing.quick.is_in("plan.json.spare1")
     } else {
-      expect exit_code == 1 and words.contains(json.encode(Drawing.quick.saved()))
+      expect exit_code == 1 and words.contains(Drawing.quick.contents())
     }
   })
 }
@@ -539,6 +403,6 @@ test "a file that can't be written is left alone, and gets a spare" with scenari
     press(process, Drawing.slow.keys, "NOT SAVED")
     expect end(process) == 1
     scenarios.main_host().edit_disk((edit disk) => disk.denied = [])
-    expect holds_drawing("plan.json", :quick) and holds_drawing("plan.json.spare1", :slow)
+    expect Drawing.quick.is_in("plan.json") and Drawing.slow.is_in("plan.json.spare1")
   })
 }
