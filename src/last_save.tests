@@ -1,4 +1,5 @@
 // Where a plan is once the program has ended: in its own file, in a spare, or printed.
+import file_details
 import io
 import unix
 import server/scenarios { HostProcess, read_file, write_file }
@@ -13,6 +14,13 @@ fn with_two_stretches(path: Str) -> HostProcess {
   press(process, tractor + grader, "Burnt: 141 ha")
   scenarios.wait(1s)
   process
+}
+
+// Someone else opens README.md's plan, removes both stretches, and quits.
+fn have_another_member_empty(path: Str) {
+  process = start_showing(path, "PLAN PASSES")
+  process.type_text("xx")
+  expect end(process) == 0
 }
 
 fn has_two_stretches(path: Str) -> Bool {
@@ -37,13 +45,48 @@ test "a saved plan that someone replaces goes to the first spare that's free" wi
   with_machine(() => {
     if is_taken { write_file("team.json.spare1", "last week's") }
     first = with_two_stretches("team.json")
-    second = start_showing("team.json", "PLAN PASSES")
-    second.type_text("xx")
-    expect end(second) == 0 and end(first) == 1
+    have_another_member_empty("team.json")
+    expect end(first) == 1
     spare = if is_taken { "team.json.spare2" } else { "team.json.spare1" }
     expect last_words(first).contains(spare) and not last_words(first).contains("stretches")
     expect report_on("team.json").contains("NO PLAN YET") and has_two_stretches(spare)
     if is_taken { expect read_file("team.json.spare1") == "last week's" }
+  })
+}
+
+test "a spare's name is taken by a folder, or by a link that leads nowhere" with scenarios {
+  with_machine(() => {
+    scenarios.main_host().run_function(() => {
+      io.make_folders("team.json.spare1")
+      file_details.make_symlink("nowhere", "team.json.spare2")
+    })
+
+    first = with_two_stretches("team.json")
+    have_another_member_empty("team.json")
+    expect end(first) == 1 and last_words(first).contains("team.json.spare3")
+    expect has_two_stretches("team.json.spare3")
+    scenarios.main_host().run_function(() => {
+      expect io.list_names("team.json.spare1").is_empty()
+      expect io.stat_no_follow("team.json.spare2")?.kind == :link
+      expect not io.exists("nowhere") and io.stat("team.json.spare2") is none
+    })
+  })
+}
+
+test "a change that's undone is still a change" with scenarios {
+  pause = each(0s, 1s)  // With a pause, the change is saved before it's undone.
+  with_machine(() => {
+    expect end(with_two_stretches("team.json")) == 0
+    first = start_showing("team.json", "PLAN PASSES")
+    for key in ["x", "u"] {
+      first.type_text(key)
+      scenarios.wait(pause)
+    }
+
+    scenarios.wait(1s)
+    have_another_member_empty("team.json")
+    expect end(first) == 1
+    expect report_on("team.json").contains("NO PLAN YET") and has_two_stretches("team.json.spare1")
   })
 }
 

@@ -78,6 +78,24 @@ test "--report prints the debriefing of a saved plan" with scenarios {
   })
 }
 
+test "a saved plan refuses its own map if that's written differently" with scenarios {
+  map = fixtures.lane_text("")
+  rewritten = each(map.replace("\n", "\r\n"), "# One more comment\n" + map)
+  with_machine(() => {
+    write_file("map.txt", map)
+    process = start_showing("plan.json --map map.txt", "NO PLAN YET")
+    press(process, "hh  ll", "PLAN PASSES")
+    expect end(process) == 0
+    same = run_command("plan.json --report --map map.txt")
+    expect same.exit_code == 0 and same.stdout.starts_with("Lane: PLAN PASSES\n")
+    write_file("copy.txt", rewritten)
+    expect run_command("plan.json --report --map copy.txt") == CommandResult {
+      exit_code: 1,
+      stderr: "firebreak: that plan was drawn on another map, so leave out --map to open it\n",
+    }
+  })
+}
+
 test "a saved plan keeps the change that turns its flank into the head" with scenarios {
   with_machine(() => {
     write_file("map.txt", map_file.practice_map.replace("map:", "change: 25 SW 45\nmap:"))
