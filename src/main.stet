@@ -35,17 +35,19 @@ fn complain(message: Str) -> u8 { io.report(1, "firebreak: {system.unquoted_line
 
 // Drawing goes on after a failure, and the save is tried again.
 fn autosave(path: Path, edit state: State) {
-  if not state.file.holds(state.app.board.stretches) and ui.every("save", save_interval) {
+  if state.file.needs_save(state.app.board.stretches) and ui.every("save", save_interval) {
     state.app.save_failure = none
     state.file.save(path, state.app.board.stretches) catch e { state.app.save_failure = "{e}" }
   }
 }
 
-fn is_out_of_time(edit state: State) -> Bool {
-  if not tasks.is_canceled() { return false }
-  deadline = state.stops_at else (Clock.monotonic() + time_to_stop)
-  state.stops_at = deadline
-  Clock.monotonic() >= deadline
+// A countdown that's already running isn't put back.
+fn start_countdown(edit state: State) {
+  if state.stops_at is none { state.stops_at = Clock.monotonic() + time_to_stop }
+}
+
+fn is_out_of_time(state: State) -> Bool {
+  state.stops_at is some(deadline) and Clock.monotonic() >= deadline
 }
 
 // Takes over the terminal, runs the view until it ends, and then puts the terminal back. Returns an
@@ -55,7 +57,12 @@ fn run_on_screen(path: Path, edit state: State) -> (u8, unix.SignalKind?) {
   (ending, received) = terminal.full_screen(forever, screen => with ScreenIo = screen.io() {
     options = ui.Options { uses_mouse: false, uses_alt: false }
     ui.run(edit state, options, (edit draft, edit provider) => with ui.View = edit provider {
-      if is_out_of_time(edit draft) { return ui.quit() }
+      // A signal cancels this task.
+      if tasks.is_canceled() {
+        start_countdown(edit draft)
+        if is_out_of_time(draft) { return ui.quit() }
+      }
+
       view.show(edit draft.app)
       autosave(path, edit draft)
     })

@@ -14,10 +14,18 @@ const lock_wait = 1s
 
 pub data FileProblem { message: Text }
 
+// What one member knows of a file that others may change too. Three questions are asked of it:
+// - `needs_save` is whether there's anything new to write. That's asked on every frame, so it goes
+//   by memory alone.
+// - `is_own` is whether what's in the file may be replaced. It wants the very bytes that this
+//   member opened or wrote, since anything else is someone else's work.
+// - `is_on_disk` is whether the plan is safe without a spare. It reads the file, and accepts the
+//   same plan whoever wrote it and however it's laid out, since nothing is then replaced.
 pub type PlanFile {
   map: Text,
-  // The plan that's safely stored. It's none after a failed save, which may or may not have landed.
-  stored: List<Stretch>?,
+  // The plan as it was opened or last saved. It's none after a failed save, which may or may not
+  // have landed.
+  last_saved: List<Stretch>?,
   // What the file may hold, unless someone else has changed it.
   own_contents: List<Text>,
 }
@@ -48,7 +56,7 @@ pub fn open(path: Path, map: Text?) -> (PlanFile, Board) {
   }
 
   own_contents: List<Text> = if contents is some(text) { [text] } else { [] }
-  (PlanFile { map: saved.map, stored: saved.stretches, own_contents }, opened)
+  (PlanFile { map: saved.map, last_saved: saved.stretches, own_contents }, opened)
 }
 
 fn read_if_there(path: Path) -> Text? {
@@ -60,23 +68,31 @@ fn read_if_there(path: Path) -> Text? {
 
 pub fn PlanFile.is_new(self) -> Bool { @own_contents.is_empty() }
 
-pub fn PlanFile.holds(self, stretches: [Stretch]) -> Bool {
-  @stored is some(stored) and stored == stretches
+pub fn PlanFile.needs_save(self, stretches: [Stretch]) -> Bool {
+  saved = @last_saved else return true
+  saved != stretches
+}
+
+fn PlanFile.is_own(self, found: [u8]) -> Bool { @own_contents.any(own => own.bytes == found) }
+
+// Returns false if no plan could be opened from there, for whatever reason.
+fn PlanFile.is_on_disk(self, path: Path, stretches: [Stretch]) -> Bool {
+  entry = io.stat(path) catch _ { return false }
+  if entry?.kind != :file { return false }  // Reading a pipe could wait forever.
+  found = json.decode_saved<Saved>(io.read(path)) catch _ { return false }
+  found.map == @map and found.stretches == stretches
 }
 
 pub fn PlanFile.contents_for(self, stretches: [Stretch]) -> Text {
   json.encode(Saved { map: @map, stretches: copy stretches })
 }
 
-// Won't overwrite what someone else has saved there meanwhile.
+// Writes the file again if it has gone, but won't overwrite what someone else has saved there.
 pub fn PlanFile.save(edit self, path: Path, stretches: [Stretch]) {
-  if @holds(stretches) { return }
   contents = @contents_for(stretches)
-  @stored = none
+  @last_saved = none  // It stays so if the save fails.
   io.update(path, wait: lock_wait, found => {
-    if found is some(bytes) and not @own_contents.any(own => own.bytes == bytes) {
-      fail io.error(path, :changed)
-    }
+    if found is some(bytes) and not @is_own(bytes) { fail io.error(path, :changed) }
 
     // However this save ends, it leaves what was found or what's new.
     @own_contents.retain(own => found == own.bytes)
@@ -84,28 +100,20 @@ pub fn PlanFile.save(edit self, path: Path, stretches: [Stretch]) {
     copy contents.bytes
   })
 
-  @stored = copy stretches
+  @last_saved = copy stretches
   @own_contents = [contents]
 }
 
 // The last save, after which the plan is in its own file, or else in the spare that's returned. If
-// neither can be written, the failure is about its own file.
+// neither can be written, the failure is about its own file. This doesn't ask `needs_save`, since
+// someone may have replaced or deleted the file after the save before.
 pub fn PlanFile.save_or_spare(edit self, path: Path, stretches: [Stretch]) -> Path? {
-  @stored = none  // Someone may have replaced or deleted it since.
   @save(path, stretches) catch e {
-    wanted = Saved { map: @map, stretches: copy stretches }
-    if plan_in(path) == wanted { return none }
-    return save_spare(path, json.encode(wanted)) catch _ { fail e }
+    if @is_on_disk(path, stretches) { return none }
+    return save_spare(path, @contents_for(stretches)) catch _ { fail e }
   }
 
   none
-}
-
-// Returns none if no plan could be opened from there, for whatever reason.
-fn plan_in(path: Path) -> Saved? {
-  found = io.stat(path) catch _ { return none }
-  if found?.kind != :file { return none }  // Reading a pipe could wait forever.
-  json.decode_saved<Saved>(io.read(path)) catch _ { return none }
 }
 
 fn save_spare(path: Path, contents: Str) -> Path {

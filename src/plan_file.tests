@@ -104,7 +104,7 @@ test "a member's save replaces their own plan, and nobody else's" (seed: u64)
     edit member = members[rng.below(3)]
     drawing = Drawing.all[rng.below(Drawing.all.size)]
     is_full = rng.below(3) == 0 and drawing != in_file  // What's there already needs no room.
-    if member.file.holds(drawing.stretches()) { continue }
+    if not member.file.needs_save(drawing.stretches()) { continue }
     Fs.free_bytes = if is_full { 0 } else { 1_000_000 }
     var is_saved = true
     member.file.save("plan.json", drawing.stretches()) catch _ { is_saved = false }
@@ -154,7 +154,7 @@ test "a power cut during a save leaves the old plan or the new one" with scenari
 
 test "a plan gives the same arrival minutes after it's saved and read back" (seed: u64) {
   (drill, stretches) = fixtures.random_plan(seed)
-  file = PlanFile { map: "", stored: none, own_contents: [] }
+  file = PlanFile { map: "", last_saved: none, own_contents: [] }
   read_back = json.decode_saved<Saved>(file.contents_for(stretches))
   expect Board.new(drill, read_back.stretches).judged == Board.new(drill, stretches).judged
 }
