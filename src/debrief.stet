@@ -1,5 +1,7 @@
 // Puts a verdict into words.
 import ./board { Board }
+import ./damage { Damage }
+import ./leeway
 import ./outcome
 import ./plan
 import ./timetable
@@ -16,13 +18,13 @@ table wording(ruling: verdict.Ruling) -> (Str, Str) {
 pub fn headline(shown: Board) -> Str { wording(shown.judged.ruling).0 }
 
 pub fn damage_text(shown: Board) -> Text {
-  damage = verdict.damage(shown.drill, shown.judged.played)
-  fate = if damage.escapes { "runs off the map" } else { "is contained" }
-  "Burnt: {losses(damage)}.\nThe fire {fate}."
+  burnt = damage.assess(shown.drill, shown.judged.played)
+  fate = if burnt.escapes { "runs off the map" } else { "is contained" }
+  "Burnt: {losses(burnt)}.\nThe fire {fate}."
 }
 
-fn losses(damage: verdict.Damage) -> Text {
-  "{damage.hectares} ha, {damage.houses.with_noun("house", "houses")}"
+fn losses(burnt: Damage) -> Text {
+  "{burnt.hectares} ha, {burnt.houses.with_noun("house", "houses")}"
 }
 
 pub fn stretch_text(shown: Board, index: Size) -> Text {
@@ -46,11 +48,11 @@ fn why_unfinished(shown: Board, index: Size) -> Text {
     return "its crew doesn't finish {plan.letter(earlier)}"
   }
 
-  if verdict.pinch(played.arrivals, job.approach) is some(least) and least.minutes <= 0 {
+  if leeway.pinch(played.arrivals, job.approach) is some(least) and least.minutes <= 0 {
     return "the fire cuts off the way in, at {least.cell.label()}"
   }
 
-  least = verdict.pinch(played.arrivals, verdict.work_deadlines(job)) else panic("it was late")
+  least = leeway.pinch(played.arrivals, leeway.work_deadlines(job)) else panic("it was late")
   arrival = job.finish + least.minutes
   "it needs until minute {job.finish}, and the fire is at {least.cell.label()} by minute {arrival}"
 }
@@ -59,7 +61,7 @@ fn work_text(shown: Board, index: Size) -> Text {
   played = shown.judged.played
   job = played.jobs[index]
   cleared = "is cleared from minute {job.start} to {job.finish}"
-  match verdict.pinch(played.arrivals, verdict.work_deadlines(job)) {
+  match leeway.pinch(played.arrivals, leeway.work_deadlines(job)) {
     some(least) => "{cleared}, with {least.minutes} min to spare"
     none => "{cleared}, and the fire never reaches it"
   }
@@ -69,7 +71,7 @@ fn retreat_text(shown: Board, index: Size) -> Text {
   played = shown.judged.played
   problem = shown.judged.problems[index]
   if problem == :no_retreat { return "It has no retreat to safe ground" }
-  least = verdict.pinch(played.arrivals, verdict.way_back(shown.drill, played.jobs[index]))
+  least = leeway.pinch(played.arrivals, leeway.way_back(shown.drill, played.jobs[index]))
     else return "The fire never reaches its retreat"
   shortfall = if problem == :lacks_margin { ", which lacks the margin" } else { "" }
   "Its retreat has {least.minutes} min to spare at {least.cell.label()}{shortfall}"
@@ -87,7 +89,7 @@ pub fn report(shown: Board) -> Text {
     opening.add("\nAt minute {spot.minute} embers land at {spot.cell.label()}{fate}.")
   }
 
-  unopposed = verdict.damage(shown.drill, outcome.play(shown.drill, []))
+  unopposed = damage.assess(shown.drill, outcome.play(shown.drill, []))
   var burnt = "{damage_text(shown)}\nWith no plan it burns {losses(unopposed)}."
   var stretches = List.filled_by(shown.stretches.size, index => stretch_text(shown, index))
   if not shown.drill.changes.is_empty() and not shown.stretches.is_empty() {
@@ -103,6 +105,6 @@ pub fn report(shown: Board) -> Text {
 }
 
 fn summary(shown: Board) -> Text {
-  damage = verdict.damage(shown.drill, shown.judged.played)
-  "the plan {wording(shown.judged.ruling).1}, and the fire burns {losses(damage)}"
+  burnt = damage.assess(shown.drill, shown.judged.played)
+  "the plan {wording(shown.judged.ruling).1}, and the fire burns {losses(burnt)}"
 }

@@ -65,6 +65,10 @@ pub fn Exercise.terrain(self, cell: Cell) -> Terrain? { terrain_at(@rows, cell) 
 
 fn terrain_at(rows: [List<Terrain>], cell: Cell) -> Terrain? { (try rows.get(cell.y)).get(cell.x) }
 
+pub fn Exercise.takes_clearing(self, cell: Cell) -> Bool {
+  @terrain(cell) is some(terrain) and terrain.effort > 0
+}
+
 // How many of the wind changes have come by this minute.
 pub fn Exercise.changes_by(self, minute: Int) -> Size {
   @changes.partition_point(change => change.minute <= minute)

@@ -1,11 +1,12 @@
 // Paints the map.
 import extra/tui { Color, Frame, Run, Style }
 import ./app { App }
+import ./damage
 import ./exercise { Terrain }
 import ./grid { Cell }
+import ./leeway { Band }
 import ./plan
 import ./timetable { Visit }
-import ./verdict { Band }
 
 const black = Color.numbered(16)
 const white = Color.numbered(231)
@@ -95,7 +96,7 @@ fn ground_tile(state: App, cell: Cell) -> Run {
   var tile = terrain_tile(drill.terrain(cell) else panic("only cells on the map are painted"))
   if played.arrivals.get(cell) is some(minute)
       and state.shows(minute)
-      and verdict.has_fuel(drill, played, cell) {
+      and damage.has_fuel(drill, played, cell) {
     shade = fire_shades.first_where(each => minute < each.0).map(each => each.1)
     tile.style.background = :numbered(shade else last_fire_shade)
     if not state.shows(minute + flame_minutes) { tile = Run { text: "^^", style: flames } }
@@ -115,7 +116,7 @@ fn stretch_marks(state: App) -> Map<Cell, Mark> {
   played = state.board.judged.played
   var marks = Map<Cell, Mark>()
   for index, job in played.jobs {
-    for step, visit in verdict.work_deadlines(job) {
+    for step, visit in leeway.work_deadlines(job) {
       if not state.shows(job.work[step].until) { break }
       band = if played.holds[index] { band_of(state, visit) } else { :too_late }
       var mark = mark_for(plan.letter(index), band, is_route: false)
@@ -149,7 +150,7 @@ fn plan_marks(state: App) -> Map<Cell, Mark> {
 }
 
 fn band_of(state: App, visit: Visit) -> Band {
-  verdict.band(verdict.spare(state.board.judged.played.arrivals, visit), state.board.drill.margin)
+  leeway.band(leeway.spare(state.board.judged.played.arrivals, visit), state.board.drill.margin)
 }
 
 fn mark_for(symbol: Str, band: Band, is_route: Bool) -> Mark {

@@ -4,10 +4,10 @@ import extra/tui { Run, Style }
 import ./app { App }
 import ./board { Board }
 import ./debrief
+import ./leeway { Band }
 import ./map_view
 import ./plan
 import ./timetable { Visit }
-import ./verdict { Band }
 
 const columns = 27
 const bold = Style { bold: true }
@@ -71,11 +71,11 @@ fn stretch_list(state: App, rows: Int) {
 
 fn stretch_row(shown: Board, index: Size, is_selected: Bool) {
   job = shown.judged.played.jobs[index]
-  in_time = least_spare(shown, verdict.work_deadlines(job))
+  in_time = least_spare(shown, leeway.work_deadlines(job))
   (work, retreat) = match shown.judged.problems[index] {
     some(:unfinished) => (figure("lost", :too_late), Run { text: "" })
     some(:no_retreat) => (in_time, figure("none", :too_late))
-    some(:lacks_margin) | none => (in_time, least_spare(shown, verdict.way_back(shown.drill, job)))
+    some(:lacks_margin) | none => (in_time, least_spare(shown, leeway.way_back(shown.drill, job)))
   }
 
   pointer = if is_selected { ">" } else { " " }
@@ -88,8 +88,8 @@ fn stretch_row(shown: Board, index: Size, is_selected: Bool) {
 
 fn least_spare(shown: Board, visits: [Visit]) -> Run {
   least =
-    verdict.pinch(shown.judged.played.arrivals, visits) else return figure("clear", :never_reached)
-  figure(" {least.minutes}", verdict.band(least.minutes, shown.drill.margin))
+    leeway.pinch(shown.judged.played.arrivals, visits) else return figure("clear", :never_reached)
+  figure(" {least.minutes}", leeway.band(least.minutes, shown.drill.margin))
 }
 
 fn figure(text: Str, band: Band) -> Run {

@@ -1,4 +1,5 @@
 import ./fixtures { at, drawn, drill_on, long_lane, random_plan }
+import ./leeway
 
 // The stretch is finished at minute 4, long before the fire arrives at 44. This retreat doubles
 // back, and leaves the third cell at minute 8, which the fire reaches at 20.
@@ -10,8 +11,8 @@ test "a retreat needs the margin in its middle, and exactly the margin will do" 
   expect detour(margin: 12).passes()
   short = detour(margin: 13)
   expect not short.passes() and short.problems == [:lacks_margin]
-  expect pinch(short.played.arrivals, short.played.jobs[0].retreat)
-    == Pinch { cell: at(2, 0), minutes: 12 }
+  expect leeway.pinch(short.played.arrivals, short.played.jobs[0].retreat)
+    == leeway.Pinch { cell: at(2, 0), minutes: 12 }
 }
 
 test "a retreat needs the margin in the cell that it starts from" {
@@ -30,7 +31,7 @@ test "drawing the way back as part of the stretch doesn't get around the margin"
 
 test "a crew that leaves as the fire arrives is caught, even with no margin" {
   tied = judge(drill_on("*...@", margin: 0), [drawn(0, at(3, 0), "", "WWEEE")])
-  expect pinch(tied.played.arrivals, tied.played.jobs[0].retreat)?.minutes == 0
+  expect leeway.pinch(tied.played.arrivals, tied.played.jobs[0].retreat)?.minutes == 0
   expect not tied.passes()
 }
 
@@ -44,33 +45,19 @@ test "every stretch needs a retreat that ends on safe ground" {
 
 test "an empty plan doesn't pass" { expect not judge(drill_on("*.@"), []).passes() }
 
-test "a line saves what's behind it" {
-  drill = drill_on("======= =*...H@ =======")
-  expect damage(drill, judge(drill, []).played) == Damage { hectares: 5, houses: 1 }
-  expect damage(drill, judge(drill, [drawn(0, at(4, 1), "")]).played) == Damage { hectares: 3 }
-  open = drill_on("*@")
-  expect damage(open, judge(open, []).played) == Damage { hectares: 1, escapes: true }
-}
-
 test "the minutes that are shown agree with the verdict" (seed: u64) {
   (drill, stretches) = random_plan(seed)
   judged = judge(drill, stretches)
   for index, job in judged.played.jobs {
-    work = pinch(judged.played.arrivals, work_deadlines(job))
+    work = leeway.pinch(judged.played.arrivals, leeway.work_deadlines(job))
     if work is some(least) and least.minutes <= 0 { expect judged.problems[index] == :unfinished }
-    retreat = pinch(judged.played.arrivals, way_back(drill, job))
+    retreat = leeway.pinch(judged.played.arrivals, leeway.way_back(drill, job))
     if retreat is some(least) and least.minutes < max(drill.margin, 1) {
       expect not judged.passes()
     } else {
       expect judged.problems[index] != :lacks_margin
     }
   }
-}
-
-test "a spot fire burns only where there's fuel" {
-  (settings, hectares) = each(("", 4), ("spot: 40 7,1", 6), ("spot: 3 5,1", 4))
-  drill = long_lane(settings)
-  expect damage(drill, judge(drill, []).played).hectares == hectares
 }
 
 test "embers on a retreat take its margin, but a crew on safe ground stays safe" {

@@ -2,13 +2,13 @@
 import extra/term_ui as ui
 import extra/tui { Key, Run, Style }
 import ./app { App, Pen }
+import ./damage
 import ./debrief
 import ./exercise { WindChange }
 import ./keys
 import ./map_view
 import ./pages
 import ./sidebar
-import ./verdict
 
 const bold = Style { bold: true }
 const alarm = Style { color: :red, bold: true }
@@ -88,7 +88,7 @@ fn cursor_text(state: App) -> Text {
   terrain = drill.terrain(state.cursor) else panic("the cursor stays on the map")
   place = "{state.cursor.label()} {terrain.title}"
   minute = played.arrivals.get(state.cursor) else return "{place}: the fire never arrives."
-  verb = if verdict.has_fuel(drill, played, state.cursor) { "arrives" } else { "stops here" }
+  verb = if damage.has_fuel(drill, played, state.cursor) { "arrives" } else { "stops here" }
   "{place}: the fire {verb} at minute {minute}."
 }
 
