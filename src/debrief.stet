@@ -52,7 +52,7 @@ fn why_unfinished(shown: Board, index: Size) -> Text {
     return "the fire cuts off the way in, at {least.cell.label()}"
   }
 
-  least = leeway.pinch(played.arrivals, leeway.work_deadlines(job)) else panic("it was late")
+  least = leeway.work_pinch(job, played.arrivals) else panic("it was late")
   arrival = job.finish + least.minutes
   "it needs until minute {job.finish}, and the fire is at {least.cell.label()} by minute {arrival}"
 }
@@ -61,7 +61,7 @@ fn work_text(shown: Board, index: Size) -> Text {
   played = shown.judged.played
   job = played.jobs[index]
   cleared = "is cleared from minute {job.start} to {job.finish}"
-  match leeway.pinch(played.arrivals, leeway.work_deadlines(job)) {
+  match leeway.work_pinch(job, played.arrivals) {
     some(least) => "{cleared}, with {least.minutes} min to spare"
     none => "{cleared}, and the fire never reaches it"
   }
@@ -71,7 +71,7 @@ fn retreat_text(shown: Board, index: Size) -> Text {
   played = shown.judged.played
   problem = shown.judged.problems[index]
   if problem == :no_retreat { return "It has no retreat to safe ground" }
-  least = leeway.pinch(played.arrivals, leeway.way_back(shown.drill, played.jobs[index]))
+  least = leeway.retreat_pinch(shown.drill, played.jobs[index], played.arrivals)
     else return "The fire never reaches its retreat"
   shortfall = if problem == :lacks_margin { ", which lacks the margin" } else { "" }
   "Its retreat has {least.minutes} min to spare at {least.cell.label()}{shortfall}"

@@ -6,7 +6,7 @@ import ./timetable { Job, Visit }
 
 // The minutes from when a crew is done with a cell until the fire arrives, or none if it never
 // does.
-pub fn spare(arrivals: Arrivals, visit: Visit) -> Int? {
+fn spare(arrivals: Arrivals, visit: Visit) -> Int? {
   claim match arrivals.get(visit.cell) {
     some(arrival) => result is some(minutes) and visit.until + minutes == arrival
     none => result is none
@@ -40,6 +40,10 @@ pub fn band(minutes_spare: Int?, margin: Margin) -> Band {
   if minutes <= 0 { :too_late } else if minutes < margin { :tight } else { :enough }
 }
 
+pub fn band_at(arrivals: Arrivals, visit: Visit, margin: Margin) -> Band {
+  band(spare(arrivals, visit), margin)
+}
+
 // The place with the fewest minutes to spare.
 pub data Pinch { cell: Cell, minutes: Int }
 
@@ -64,6 +68,14 @@ pub fn pinch(arrivals: Arrivals, visits: [Visit]) -> Pinch? {
   reached.min_by(each => each.minutes)
 }
 
+// The first of a stretch's two figures. It's none if the fire never reaches the stretch.
+pub fn work_pinch(job: Job, arrivals: Arrivals) -> Pinch? { pinch(arrivals, work_deadlines(job)) }
+
+// The second. It's none if the fire never reaches a step that needs the margin.
+pub fn retreat_pinch(drill: Exercise, job: Job, arrivals: Arrivals) -> Pinch? {
+  pinch(arrivals, way_back(drill, job))
+}
+
 spec fn has_margin(visit: Visit, arrivals: Arrivals, margin: Int) -> Bool {
   if arrivals.get(visit.cell) is some(arrival) {
     visit.until + margin <= arrival and visit.until < arrival
@@ -86,7 +98,7 @@ pub spec fn keeps_margin(drill: Exercise, job: Job, arrivals: Arrivals) -> Bool 
 }
 
 // The steps that need the margin: from the last cell that takes any clearing, to the retreat's end.
-pub fn way_back(drill: Exercise, job: Job) -> List<Visit> {
+fn way_back(drill: Exercise, job: Job) -> List<Visit> {
   claim every arrivals: Arrivals {
     keeps_margin(drill, job, arrivals)
       == every visit in result { has_margin(visit, arrivals, drill.margin) }
@@ -96,10 +108,16 @@ pub fn way_back(drill: Exercise, job: Job) -> List<Visit> {
   job.work[(last_cleared else 0)..] + job.retreat
 }
 
+pub fn lacks_margin(drill: Exercise, job: Job, arrivals: Arrivals) -> Bool {
+  claim result == not keeps_margin(drill, job, arrivals)
+
+  way_back(drill, job).any(visit => band_at(arrivals, visit, drill.margin) is :too_late | :tight)
+}
+
 // A retreat's figure can't disagree with the verdict. It's green or cyan exactly when the retreat
 // keeps the margin.
 pub proof fn figure_agrees(drill: Exercise, job: Job, arrivals: Arrivals) {
-  claim if pinch(arrivals, way_back(drill, job)) returns least {
+  claim if retreat_pinch(drill, job, arrivals) returns least {
     keeps_margin(drill, job, arrivals)
       == (band(least?.minutes, drill.margin) is :enough | :never_reached)
   }

@@ -150,7 +150,7 @@ fn plan_marks(state: App) -> Map<Cell, Mark> {
 }
 
 fn band_of(state: App, visit: Visit) -> Band {
-  leeway.band(leeway.spare(state.board.judged.played.arrivals, visit), state.board.drill.margin)
+  leeway.band_at(state.board.judged.played.arrivals, visit, state.board.drill.margin)
 }
 
 fn mark_for(symbol: Str, band: Band, is_route: Bool) -> Mark {

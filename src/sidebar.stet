@@ -4,10 +4,10 @@ import extra/tui { Run, Style }
 import ./app { App }
 import ./board { Board }
 import ./debrief
-import ./leeway { Band }
+import ./leeway { Band, Pinch }
 import ./map_view
 import ./plan
-import ./timetable { Visit }
+import ./verdict { Ruling }
 
 const columns = 27
 const bold = Style { bold: true }
@@ -16,7 +16,7 @@ pub fn show(state: App) {
   ui.column(width: :fixed(columns), () => {
     ui.label(
       " {debrief.headline(state.board)}".pad_end(columns),
-      style: headline_style(state.board),
+      style: headline_style(state.board.judged.ruling),
     )
     ui.text(debrief.damage_text(state.board))
     ui.with_size((_, rows) => {
@@ -32,9 +32,10 @@ pub fn show(state: App) {
   })
 }
 
-fn headline_style(shown: Board) -> Style {
-  if shown.stretches.is_empty() { return Style { reverse: true } }
-  map_view.band_style(if shown.judged.passes() { :enough } else { :too_late })
+table headline_style(ruling: Ruling) -> Style {
+  :no_plan                   => Style { reverse: true }
+  :failed or :clears_nothing => map_view.band_style(:too_late)
+  :passed                    => map_view.band_style(:enough)
 }
 
 // The part of a list that's in view, and arrows toward the rest.
@@ -71,11 +72,14 @@ fn stretch_list(state: App, rows: Int) {
 
 fn stretch_row(shown: Board, index: Size, is_selected: Bool) {
   job = shown.judged.played.jobs[index]
-  in_time = least_spare(shown, leeway.work_deadlines(job))
+  arrivals = shown.judged.played.arrivals
+  in_time = pinch_figure(shown, leeway.work_pinch(job, arrivals))
   (work, retreat) = match shown.judged.problems[index] {
     some(:unfinished) => (figure("lost", :too_late), Run { text: "" })
     some(:no_retreat) => (in_time, figure("none", :too_late))
-    some(:lacks_margin) | none => (in_time, least_spare(shown, leeway.way_back(shown.drill, job)))
+    some(:lacks_margin) | none => {
+      (in_time, pinch_figure(shown, leeway.retreat_pinch(shown.drill, job, arrivals)))
+    }
   }
 
   pointer = if is_selected { ">" } else { " " }
@@ -86,9 +90,8 @@ fn stretch_row(shown: Board, index: Size, is_selected: Bool) {
   })
 }
 
-fn least_spare(shown: Board, visits: [Visit]) -> Run {
-  least =
-    leeway.pinch(shown.judged.played.arrivals, visits) else return figure("clear", :never_reached)
+fn pinch_figure(shown: Board, pinch: Pinch?) -> Run {
+  least = pinch else return figure("clear", :never_reached)
   figure(" {least.minutes}", leeway.band(least.minutes, shown.drill.margin))
 }
 

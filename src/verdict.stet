@@ -22,11 +22,8 @@ pub fn problem(drill: Exercise, stretches: [Stretch], played: Outcome, index: Si
 
   if not played.holds[index] { return :unfinished }
   if drill.terrain(stretches[index].retreat_end()) != :safe { return :no_retreat }
-  is_short = leeway.way_back(drill, played.jobs[index]).any(visit => {
-    leeway.band(leeway.spare(played.arrivals, visit), drill.margin) is :too_late | :tight
-  })
-
-  if is_short { :lacks_margin } else { none }
+  if leeway.lacks_margin(drill, played.jobs[index], played.arrivals) { return :lacks_margin }
+  none
 }
 
 spec fn is_all_road_or_safe(drill: Exercise, stretch: Stretch) -> Bool {

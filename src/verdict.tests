@@ -49,9 +49,9 @@ test "the minutes that are shown agree with the verdict" (seed: u64) {
   (drill, stretches) = random_plan(seed)
   judged = judge(drill, stretches)
   for index, job in judged.played.jobs {
-    work = leeway.pinch(judged.played.arrivals, leeway.work_deadlines(job))
+    work = leeway.work_pinch(job, judged.played.arrivals)
     if work is some(least) and least.minutes <= 0 { expect judged.problems[index] == :unfinished }
-    retreat = leeway.pinch(judged.played.arrivals, leeway.way_back(drill, job))
+    retreat = leeway.retreat_pinch(drill, job, judged.played.arrivals)
     if retreat is some(least) and least.minutes < max(drill.margin, 1) {
       expect not judged.passes()
     } else {
