@@ -1,26 +1,24 @@
 // Puts a verdict into words.
 import ./board { Board }
 import ./damage { Damage }
+import ./exercise { Exercise, Spot, WindChange }
 import ./leeway
 import ./outcome
 import ./plan
 import ./timetable
-import ./verdict
+import ./verdict { Ruling }
 
-// As a headline, and after "the plan".
-table wording(ruling: verdict.Ruling) -> (Str, Str) {
-  :no_plan        => ("NO PLAN YET", "is empty")
-  :failed         => ("PLAN FAILS", "fails")
-  :clears_nothing => ("PLAN CLEARS NOTHING", "clears nothing")
-  :passed         => ("PLAN PASSES", "passes")
+pub table headline(ruling: Ruling) -> Str {
+  :no_plan        => "NO PLAN YET"
+  :failed         => "PLAN FAILS"
+  :clears_nothing => "PLAN CLEARS NOTHING"
+  :passed         => "PLAN PASSES"
 }
-
-pub fn headline(shown: Board) -> Str { wording(shown.judged.ruling).0 }
 
 pub fn damage_text(shown: Board) -> Text {
   burnt = damage.assess(shown.drill, shown.judged.played)
-  fate = if burnt.escapes { "runs off the map" } else { "is contained" }
-  "Burnt: {losses(burnt)}.\nThe fire {fate}."
+  reach = if burnt.escapes { "runs off the map" } else { "is contained" }
+  "Burnt: {losses(burnt)}.\nThe fire {reach}."
 }
 
 fn losses(burnt: Damage) -> Text {
@@ -29,11 +27,11 @@ fn losses(burnt: Damage) -> Text {
 
 pub fn stretch_text(shown: Board, index: Size) -> Text {
   name = "{plan.letter(index)} ({shown.drill.crews[shown.stretches[index].crew].name})"
-  "{name} {fate_text(shown, index)}"
+  "{name} {account_of(shown, index)}"
 }
 
 // What becomes of a stretch, from "is" onward.
-fn fate_text(shown: Board, index: Size) -> Text {
+fn account_of(shown: Board, index: Size) -> Text {
   if shown.judged.problems[index] == :unfinished {
     return "is never finished: {why_unfinished(shown, index)}."
   }
@@ -79,32 +77,58 @@ fn retreat_text(shown: Board, index: Size) -> Text {
 
 // The whole debriefing, to read on the screen or to print.
 pub fn report(shown: Board) -> Text {
-  var opening = "{shown.drill.name}: {headline(shown)}\n{shown.drill.conditions()}."
-  for change in shown.drill.changes {
-    opening.add("\nAt minute {change.minute} the wind changes to {change.wind.label()} km/h.")
-  }
-
-  for spot in shown.drill.spots {
-    fate = if shown.drill.terrain(spot.cell) == :safe { ", and go out on safe ground" } else { "" }
-    opening.add("\nAt minute {spot.minute} embers land at {spot.cell.label()}{fate}.")
-  }
-
-  unopposed = damage.assess(shown.drill, outcome.play(shown.drill, []))
-  var burnt = "{damage_text(shown)}\nWith no plan it burns {losses(unopposed)}."
-  var stretches = List.filled_by(shown.stretches.size, index => stretch_text(shown, index))
-  if not shown.drill.changes.is_empty() and not shown.stretches.is_empty() {
-    steady = shown.without_changes()
-    burnt.add("\nWith no wind change {summary(steady)}.")
-    for index, edit paragraph in stretches {
-      words = fate_text(steady, index)
-      if words != fate_text(shown, index) { paragraph.add("\nWith no wind change it {words}") }
-    }
-  }
-
-  ([opening, burnt] + stretches).join("\n\n")
+  steady = in_steady_wind(shown)
+  stretches = List.filled_by(shown.stretches.size, index => stretch_paragraph(shown, steady, index))
+  ([opening_paragraph(shown), damage_paragraph(shown, steady)] + stretches).join("\n\n")
 }
 
-fn summary(shown: Board) -> Text {
-  burnt = damage.assess(shown.drill, shown.judged.played)
-  "the plan {wording(shown.judged.ruling).1}, and the fire burns {losses(burnt)}"
+// The same plan with no wind change, or none if there's no change or no plan to compare.
+fn in_steady_wind(shown: Board) -> Board? {
+  if shown.drill.changes.is_empty() or shown.stretches.is_empty() { return none }
+  shown.without_changes()
+}
+
+fn opening_paragraph(shown: Board) -> Text {
+  drill = shown.drill
+  var lines: List<Text> = ["{drill.name}: {headline(shown.judged.ruling)}", "{drill.conditions()}."]
+  for change in drill.changes { lines.push(change_line(change)) }
+  for spot in drill.spots { lines.push(spot_line(drill, spot)) }
+  lines.join("\n")
+}
+
+fn change_line(change: WindChange) -> Text {
+  "At minute {change.minute} the wind changes to {change.wind.label()} km/h."
+}
+
+fn spot_line(drill: Exercise, spot: Spot) -> Text {
+  going_out = if drill.terrain(spot.cell) == :safe { ", and go out on safe ground" } else { "" }
+  "At minute {spot.minute} embers land at {spot.cell.label()}{going_out}."
+}
+
+fn damage_paragraph(shown: Board, steady: read Board?) -> Text {
+  unopposed = damage.assess(shown.drill, outcome.play(shown.drill, []))
+  text = "{damage_text(shown)}\nWith no plan it burns {losses(unopposed)}."
+  compared = steady else return text
+  "{text}\n{steady_wind_line(compared)}"
+}
+
+fn steady_wind_line(steady: Board) -> Text {
+  verb = match steady.judged.ruling {
+    :failed => "fails"
+    :clears_nothing => "clears nothing"
+    :passed => "passes"
+    :no_plan => panic("an empty plan isn't compared")
+  }
+
+  burnt = damage.assess(steady.drill, steady.judged.played)
+  "With no wind change the plan {verb}, and the fire burns {losses(burnt)}."
+}
+
+// The steady wind only gets a line if it makes a difference to this stretch.
+fn stretch_paragraph(shown: Board, steady: read Board?, index: Size) -> Text {
+  text = stretch_text(shown, index)
+  compared = steady else return text
+  steady_account = account_of(compared, index)
+  if steady_account == account_of(shown, index) { return text }
+  "{text}\nWith no wind change it {steady_account}"
 }

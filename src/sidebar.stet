@@ -14,10 +14,8 @@ const bold = Style { bold: true }
 
 pub fn show(state: App) {
   ui.column(width: :fixed(columns), () => {
-    ui.label(
-      " {debrief.headline(state.board)}".pad_end(columns),
-      style: headline_style(state.board.judged.ruling),
-    )
+    ruling = state.board.judged.ruling
+    ui.label(" {debrief.headline(ruling)}".pad_end(columns), style: headline_style(ruling))
     ui.text(debrief.damage_text(state.board))
     ui.with_size((_, rows) => {
       // Under their two headings, each list gets half the room, and any that the other can't use.
