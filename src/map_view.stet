@@ -5,49 +5,58 @@ import ./damage
 import ./exercise { Terrain }
 import ./grid { Cell }
 import ./leeway { Band }
+import ./palette { black, white }
 import ./plan
 import ./timetable { Visit }
 
-const black = Color.numbered(16)
-const white = Color.numbered(231)
-
-// A cell is two columns wide, so that it's about square. The numbers are its ink and its
-// background. A terminal with 16 colors gets the nearest of those, so no ink can be a pure green.
-table terrain_look(terrain: Terrain) -> (Str, u8, u8) {
-  :grass      => (". ", 149, 22)
-  :long_grass => (`""`, 185, 22)
-  :scrub      => ("%%", 79, 22)
-  :forest     => ("TT", 42, 22)
-  :house      => ("/\\", 231, 22)
-  :road       => ("==", 252, 243)
-  :water      => ("~~", 117, 26)
-  :safe       => ("SS", 231, 61)
+// A cell is two columns wide, so that it's about square.
+//
+// A terminal with 16 colors shows the nearest of those. The dark green under vegetation becomes its
+// green, and so would a pure green ink, which then couldn't be seen. So these inks lean toward
+// yellow or cyan.
+pub table terrain_tile(terrain: Terrain) -> Run {
+  :grass      => tile_of(". ", palette.yellow_green, on: palette.dark_green)
+  :long_grass => tile_of(`""`, palette.straw, on: palette.dark_green)
+  :scrub      => tile_of("%%", palette.aquamarine, on: palette.dark_green)
+  :forest     => tile_of("TT", palette.sea_green, on: palette.dark_green)
+  :house      => tile_of("/\\", white, on: palette.dark_green)
+  :road       => tile_of("==", palette.light_gray, on: palette.gray)
+  :water      => tile_of("~~", palette.sky_blue, on: palette.blue)
+  :safe       => tile_of("SS", white, on: palette.slate_blue)
 }
 
-// The background of ground that burns before each minute, and after them all.
-pub const fire_shades: [(Int, u8); 3] = [(20, 124), (40, 88), (60, 52)]
-pub const last_fire_shade: u8 = 236
+pub fn tile_of(text: Str, ink: Color, on: Color) -> Run {
+  Run { text, style: Style { color: ink, background: on } }
+}
+
+// The background of ground that burns before this minute.
+pub data FireShade { before: Int, color: Color }
+
+pub const fire_shades: [FireShade; 3] = [
+  FireShade { before: 20, color: palette.dark_red },
+  FireShade { before: 40, color: palette.darker_red },
+  FireShade { before: 60, color: palette.darkest_red },
+]
+
+pub const later_fire_color = palette.charcoal
 
 // In a replay, a cell is drawn in flames for this long after the fire arrives.
 const flame_minutes = 8
-const flames = Style { color: :numbered(226), background: :numbered(202), bold: true }
-const crew_style = Style { color: white, background: :numbered(129), bold: true }
+const flames = Style { color: palette.yellow, background: palette.orange, bold: true }
+const crew_style = Style { color: white, background: palette.purple, bold: true }
 
 // The sign says the same as the color, for those who can't tell red from green.
-pub table band_look(band: Band) -> (Color, Char) {
-  :too_late      => (:numbered(196), '!')
-  :tight         => (:numbered(220), '?')
-  :enough        => (:numbered(46), ' ')
-  :never_reached => (:numbered(51), ' ')
+pub data BandLook { color: Color, sign: Char }
+
+pub table band_look(band: Band) -> BandLook {
+  :too_late      => BandLook { color: palette.red, sign: '!' }
+  :tight         => BandLook { color: palette.gold, sign: '?' }
+  :enough        => BandLook { color: palette.green, sign: ' ' }
+  :never_reached => BandLook { color: palette.cyan, sign: ' ' }
 }
 
 pub fn band_style(band: Band) -> Style {
-  Style { color: band_look(band).0, background: black, bold: true, reverse: true }
-}
-
-pub fn terrain_tile(terrain: Terrain) -> Run {
-  (text, ink, ground) = terrain_look(terrain)
-  Run { text, style: Style { color: :numbered(ink), background: :numbered(ground) } }
+  Style { color: band_look(band).color, background: black, bold: true, reverse: true }
 }
 
 pub fn paint(edit frame: Frame, state: App) {
@@ -97,8 +106,8 @@ fn ground_tile(state: App, cell: Cell) -> Run {
   if played.arrivals.get(cell) is some(minute)
       and state.shows(minute)
       and damage.has_fuel(drill, played, cell) {
-    shade = fire_shades.first_where(each => minute < each.0).map(each => each.1)
-    tile.style.background = :numbered(shade else last_fire_shade)
+    tile.style.background =
+      fire_shades.first_where(shade => minute < shade.before)?.color else later_fire_color
     if not state.shows(minute + flame_minutes) { tile = Run { text: "^^", style: flames } }
   }
 
@@ -154,7 +163,7 @@ fn band_of(state: App, visit: Visit) -> Band {
 }
 
 fn mark_for(symbol: Str, band: Band, is_route: Bool) -> Mark {
-  (_, sign) = band_look(band)
+  sign = band_look(band).sign
   style = Style { ..band_style(band), reverse: not is_route }
   urgency = min(Int(band), Int(Band.enough))
 

@@ -1,11 +1,12 @@
 // The column beside the map: the verdict, the crews, the stretches and what the colors mean.
 import extra/term_ui as ui
-import extra/tui { Run, Style }
+import extra/tui { Color, Run, Style }
 import ./app { App }
 import ./board { Board }
 import ./debrief
 import ./leeway { Band, Pinch }
 import ./map_view
+import ./palette
 import ./plan
 import ./verdict { Ruling }
 
@@ -94,7 +95,7 @@ fn pinch_figure(shown: Board, pinch: Pinch?) -> Run {
 }
 
 fn figure(text: Str, band: Band) -> Run {
-  Run { text: "{text}{map_view.band_look(band).1}", style: map_view.band_style(band) }
+  Run { text: "{text}{map_view.band_look(band).sign}", style: map_view.band_style(band) }
 }
 
 fn legend() {
@@ -107,12 +108,10 @@ fn legend() {
   ui.label("Minutes to spare", style: bold)
   ui.styled_text(bands, wraps: false)
 
-  var shades = map_view.fire_shades.map(((minute, shade)) => swatch(" <{minute}  ", shade))
-  shades.push(swatch("  later  ", map_view.last_fire_shade))
+  var shades = map_view.fire_shades.map(shade => swatch(" <{shade.before}  ", shade.color))
+  shades.push(swatch("  later  ", map_view.later_fire_color))
   ui.label("Minute that it burns", style: bold)
   ui.styled_text(shades, wraps: false)
 }
 
-fn swatch(text: Str, shade: u8) -> Run {
-  Run { text, style: Style { color: :numbered(231), background: :numbered(shade) } }
-}
+fn swatch(text: Str, color: Color) -> Run { map_view.tile_of(text, palette.white, on: color) }

@@ -1,6 +1,6 @@
 // What the screen shows.
 import extra/term_ui as ui
-import extra/tui { Key, Run, Style }
+import extra/tui { Style }
 import ./app { App, Pen }
 import ./damage
 import ./debrief

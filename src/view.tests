@@ -1,5 +1,6 @@
 import colors
 import random
+import extra/tui { Run }
 import ./board { Board }
 import ./exercise
 import ./fixtures { grader, tractor }
@@ -71,10 +72,11 @@ fn color_of(frame: tui.Frame, text: Str) -> tui.Color? {
 }
 
 test "a stretch turns from green to yellow to red as it grows too long" {
-  expect color_of(frame_after("kkkk jjj"), "A ") == map_view.band_look(:enough).0
-  expect color_of(frame_after("k kkkkkkkkhhhhh"), "A?") == map_view.band_look(:tight).0
+  expect color_of(frame_after("kkkk jjj"), "A ") == map_view.band_look(:enough).color
+  expect color_of(frame_after("k kkkkkkkkhhhhh"), "A?") == map_view.band_look(:tight).color
   late = frame_after("k kkkkkkkkhhhhhhhhh")
-  expect color_of(late, "A!") == map_view.band_look(:too_late).0 and not late.text().contains("A?")
+  expect color_of(late, "A!") == map_view.band_look(:too_late).color
+    and not late.text().contains("A?")
 }
 
 test "a retreat toward the fire is colored step by step" {
