@@ -25,7 +25,6 @@ pub fn work_deadlines(job: Job) -> List<Visit> {
   job.work.map(visit => Visit { ..visit, until: job.finish })
 }
 
-// From worst to best.
 pub type Band = too_late | tight | enough | never_reached
 
 pub fn band(minutes_spare: Int?, margin: Margin) -> Band {

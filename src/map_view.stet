@@ -71,7 +71,8 @@ pub fn paint(edit frame: Frame, state: App) {
       cell = Cell { x, y }
       var tile = copy marks.get(cell)?.tile else ground_tile(state, cell)
       if state.shows_minutes and state.board.judged.played.arrivals.get(cell) is some(minute) {
-        tile.text = "{minute}{marks.get(cell)?.sign else ' '}".pad_start(width)
+        sign = if marks.get(cell) is some(mark) { band_look(mark.band).sign } else { ' ' }
+        tile.text = "{minute}{sign}".pad_start(width)
       }
 
       if crews.get(cell) is some(crew) {
@@ -106,9 +107,11 @@ fn ground_tile(state: App, cell: Cell) -> Run {
   if played.arrivals.get(cell) is some(minute)
       and state.shows(minute)
       and damage.has_fuel(drill, played, cell) {
-    tile.style.background =
-      fire_shades.first_where(shade => minute < shade.before)?.color else later_fire_color
-    if not state.shows(minute + flame_minutes) { tile = Run { text: "^^", style: flames } }
+    if is_in_flames(state, minute) {
+      tile = Run { text: "^^", style: flames }
+    } else {
+      tile.style.background = burnt_color(minute)
+    }
   }
 
   if cell == drill.staging { tile.text = "@@" }
@@ -116,9 +119,31 @@ fn ground_tile(state: App, cell: Cell) -> Run {
   tile
 }
 
-// Where marks share a cell, the one with the lowest rank shows: a warning before anything else, and
-// then a stretch before a route.
-data Mark { tile: Run, sign: Char, rank: (Int, Bool) }
+// Outside a replay there's no present minute, so nothing is in flames.
+fn is_in_flames(state: App, arrival: Int) -> Bool {
+  state.replay is some(now) and now.minute < arrival + flame_minutes
+}
+
+fn burnt_color(arrival: Int) -> Color {
+  fire_shades.first_where(shade => arrival < shade.before)?.color else later_fire_color
+}
+
+// What the plan draws in a cell. A route is a retreat or a way in.
+data Mark { tile: Run, band: Band, is_route: Bool }
+
+// Green and cyan are equal, since neither is a warning.
+table urgency(band: Band) -> Int {
+  :too_late                 => 2
+  :tight                    => 1
+  :enough or :never_reached => 0
+}
+
+// Where marks share a cell, a warning mustn't be hidden, so the more urgent one shows. After that,
+// a stretch shows before a route.
+fn Mark.outranks(self, other: Mark) -> Bool {
+  if urgency(@band) != urgency(other.band) { return urgency(@band) > urgency(other.band) }
+  other.is_route and not @is_route
+}
 
 // In a replay, these are only the cells that have been cleared so far.
 fn stretch_marks(state: App) -> Map<Cell, Mark> {
@@ -165,15 +190,15 @@ fn band_of(state: App, visit: Visit) -> Band {
 fn mark_for(symbol: Str, band: Band, is_route: Bool) -> Mark {
   sign = band_look(band).sign
   style = Style { ..band_style(band), reverse: not is_route }
-  urgency = min(Int(band), Int(Band.enough))
 
   // Where there's no room for both, the warning matters more than the name.
   text: Text = if symbol.size > 1 and sign != ' ' { "{sign}{sign}" } else { "{symbol}{sign}" }
-  Mark { tile: Run { text: text.first_bytes(2), style }, sign, rank: (urgency, is_route) }
+  Mark { tile: Run { text: text.first_bytes(2), style }, band, is_route }
 }
 
+// Of two marks that rank the same, the first stays.
 fn place(edit marks: Map<Cell, Mark>, cell: Cell, take mark: Mark) {
-  if marks.get(cell) is some(other) and other.rank <= mark.rank { return }
+  if marks.get(cell) is some(other) and not mark.outranks(other) { return }
   marks[cell] = mark
 }
 
