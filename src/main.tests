@@ -78,6 +78,33 @@ test "--report prints the debriefing of a saved plan" with scenarios {
   })
 }
 
+test "README.md's first plan goes as it says, from the keys to the debriefing" with scenarios {
+  (up, down, right, left) = ("\x1b[A", "\x1b[B", "\x1b[C", "\x1b[D")
+  with_machine(() => {
+    process = start_showing("team1.json", "18,16 safe ground")
+    press(process, up + " 2", "18,15 ")
+    press(process, up.repeat(6) + " ", "18,9 ")
+    press(process, down.repeat(7), "18,16 safe ground")
+    press(process, up.repeat(8) + " 1", "18,8 ")
+    press(process, up.repeat(4), "18,4 ")
+    press(process, left.repeat(8) + " ", "10,4 ")
+    press(process, up + right.repeat(14), "24,3 safe ground")
+    expect screen_of(process).contains("PLAN PASSES") and end(process) == 0
+    expect report_on("team1.json").lines() == [
+      "Wombat Flat: PLAN PASSES",
+      "Wind from W 20 km/h, margin 10 min.",
+      "",
+      "Burnt: 141 ha, 0 houses.",
+      "The fire is contained.",
+      "With no plan it burns 403 ha, 3 houses.",
+      "",
+      "A (Tractor) is cleared from minute 2 to 23, with 26 min to spare. Its retreat has 26 min to spare at 18,9.",
+      "",
+      "B (Grader) is cleared from minute 16 to 42, with 4 min to spare. Its retreat has 50 min to spare at 10,4.",
+    ]
+  })
+}
+
 test "a saved plan refuses its own map if that's written differently" with scenarios {
   map = fixtures.lane_text("")
   rewritten = each(map.replace("\n", "\r\n"), "# One more comment\n" + map)
