@@ -121,6 +121,16 @@ test "a member's save replaces their own plan, and nobody else's" (seed: u64)
   }
 }
 
+test "after a failed save, even the plan from before it needs saving, in case that save landed"
+    with Fs, Disk, FileInfo, FileControl = FakeDisk.new() {
+  var file = open("plan.json", fixtures.map_text("*....@")).0
+  file.save("plan.json", Drawing.quick.stretches())
+  expect not file.needs_save(Drawing.quick.stretches())
+  Fs.free_bytes = 0
+  expect file.save("plan.json", Drawing.slow.stretches()) fails io.Error { reason: :full, .. }
+  expect file.needs_save(Drawing.quick.stretches())
+}
+
 test "a save that fails at any step is tried again" with scenarios {
   steps = each(0..16)
   with_machine(() => {
